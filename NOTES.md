@@ -1,0 +1,22 @@
+# Notes
+
+A lengthwise thread is an *end*, and is a column of the drawing. A crosswise thread is a *pick*, and
+is a row. A *float* is a stretch where a thread passes others without being woven in.
+
+## Open questions
+- Does a float on the back of the cloth count as passing "over" other threads? It snags just the
+  same, so floats on both faces are flagged.
+- How many threads are "too many"? The weaver sets the longest float that she allows. It starts at 5.
+- Does a pick that raises no shaft need a pedal? It gets one that's tied to nothing, so that every
+  pick has its place in the pedaling. Such a pick is always flagged, as it's never woven in.
+
+## Rules that must always hold
+1. If I thread and pedal the loom as printed, I get exactly the cloth that I drew.
+2. Two ends share a shaft just when their columns are the same, two picks share a pedal just when
+   they raise the same shafts, and no shaft or pedal is left idle.
+3. Every float that's longer than I allow is flagged, even where it runs across the edge of the
+   repeat, and nothing else is.
+4. A suggested merge shows me every cell that it would change, changes no other, and frees a shaft.
+5. A stamp paints just what its preview showed.
+6. I don't lose my work: I can undo any edit, what I saved comes back the same, and a file that
+   isn't my drawing is never written over unasked.
