@@ -1,0 +1,61 @@
+// One repeat of a weave: which thread is on top at each crossing.
+//
+// Ends (lengthwise threads) are columns, and picks (crosswise threads) are rows. Both count from 0
+// here, and from 1 wherever the weaver sees them.
+
+pub data Cell { end: Size, pick: Size }
+
+// The crossings along one end or one pick. Each is true where the end passes over the pick.
+// It's frozen so that versions of a drawing share the columns that they have in common.
+pub type Thread = Frozen<List<Bool>>
+
+pub type Grid { pub readonly columns: List<Thread>, pub readonly picks: Size }
+  claim @columns.size > 0 and @picks > 0
+  claim every column in @columns { column.value.size == @picks }
+
+pub fn Grid.new(ends: Size, picks: Size, is_over: fn(Size, Size) -> Bool) -> Grid {
+  require ends > 0 and picks > 0
+
+  columns =
+    List.filled_by(ends, end => Frozen.of(List.filled_by(picks, pick => is_over(end, pick))))
+  Grid { columns, picks }
+}
+
+// Reads rows such as "##..", where # is an end on top. Returns none unless they make a rectangle.
+pub fn Grid.parse(rows: [Text]) -> Grid? {
+  ends = (try rows.first()).size
+  if ends == 0 or rows.any(row => row.size != ends) { return none }
+  if not rows.all(row => row.bytes.all(mark => mark is '#' | '.')) { return none }
+  Grid.new(ends, rows.size, (end, pick) => rows[pick][end] == '#')
+}
+
+// The rows that `parse` reads.
+pub fn Grid.lines(self) -> List<Text> {
+  @rows().map(row => row.value.map(is_over => if is_over { "#" } else { "." }).join(""))
+}
+
+pub fn Grid.ends(self) -> Size { @columns.size }
+
+pub fn Grid.has(self, cell: Cell) -> Bool { cell.end < @ends() and cell.pick < @picks }
+
+pub fn Grid.is_over(self, end: Size, pick: Size) -> Bool {
+  require end < @ends() and pick < @picks
+
+  @columns[end].value[pick]
+}
+
+pub fn Grid.rows(self) -> List<Thread> {
+  claim result.size == @picks
+  claim every pick in 0..@picks { result[pick].value.size == @ends() }
+  claim every pick in 0..@picks {
+    every end in 0..@ends() { result[pick].value[end] == @is_over(end, pick) }
+  }
+
+  List.filled_by(@picks, pick => Frozen.of(@columns.map(column => column.value[pick])))
+}
+
+pub fn Grid.set(edit self, cell: Cell, is_over: Bool) {
+  require @has(cell)
+
+  @columns[cell.end].edit_value(column => column[cell.pick] = is_over)
+}
