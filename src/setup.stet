@@ -1,0 +1,92 @@
+// Works out how to set a loom up for a drawing. The loom has a rising shed: a pedal lifts the
+// shafts that it's tied to, and their ends then pass over the pick.
+import ./grid { Grid, Thread }
+
+pub data Setup {
+  shafts: Size,
+  threading: List<Size>,     // the shaft of each end
+  tie_up: List<List<Bool>>,  // for each pedal, whether it raises each shaft
+  pedaling: List<Size>,      // the pedal of each pick
+}
+
+pub fn Setup.pedals(self) -> Size { @tie_up.size }
+
+pub fn Setup.new(grid: Grid) -> Setup {
+  claim result.threading.size == grid.ends() and result.pedaling.size == grid.picks
+  claim every ties in result.tie_up { ties.size == result.shafts }
+  claim every shaft in result.threading { shaft < result.shafts }
+  claim every pedal in result.pedaling { pedal < result.pedals() }
+
+  // **Exact.** An end rises for a pick just where the drawing has it on top.
+  claim every end in 0..grid.ends() {
+    every pick in 0..grid.picks {
+      result.tie_up[result.pedaling[pick]][result.threading[end]] == grid.is_over(end, pick)
+    }
+  }
+
+  // **One shaft for each distinct column.**
+  claim every a in 0..grid.ends() {
+    every b in 0..grid.ends() {
+      (result.threading[a] == result.threading[b]) == (grid.columns[a] == grid.columns[b])
+    }
+  }
+
+  // **Nothing idle.** Every shaft has an end, and every pedal has a pick.
+  claim every shaft in 0..result.shafts { result.threading.has(shaft) }
+  claim every pedal in 0..result.pedals() { result.pedaling.has(pedal) }
+
+  // **One pedal for each combination of shafts.**
+  claim every a in 0..result.pedals() {
+    every b in 0..a { result.tie_up[a] != result.tie_up[b] }
+  }
+
+  ends = group(grid.columns)
+  picks = group(grid.rows())
+  Setup {
+    shafts: ends.leaders.size,
+    threading: ends.group_of,
+    tie_up: picks.leaders.map(pick => ends.leaders.map(end => grid.is_over(end, pick))),
+    pedaling: picks.group_of,
+  }
+}
+
+// Groups are numbered in the order that they first appear. A group's leader is its first thread.
+data Groups { group_of: List<Size>, leaders: List<Size> }
+
+// Puts equal threads in one group.
+fn group(threads: [Thread]) -> Groups {
+  claim result.group_of.size == threads.size
+  claim is_grouped(threads, result.group_of, result.leaders)
+
+  var group_of = List<Size>(), leaders = List<Size>(), numbers = Map<Thread, Size>()
+  for at, thread in threads {
+    invariant group_of.size == at and is_grouped(threads, group_of, leaders)
+    invariant every i in 0..at { numbers.get(threads[i]) == some(group_of[i]) }
+    invariant every seen, number in numbers {
+      number < leaders.size and threads[leaders[number]] == seen
+    }
+
+    if numbers.get(thread) is some(number) {
+      group_of.push(number)
+    } else {
+      numbers[thread] = leaders.size
+      group_of.push(leaders.size)
+      leaders.push(at)
+    }
+  }
+
+  Groups { group_of, leaders }
+}
+
+spec fn is_grouped(threads: [Thread], group_of: [Size], leaders: [Size]) -> Bool {
+  group_of.size <= threads.size
+    and (every number, leader in leaders { leader < group_of.size and group_of[leader] == number })
+    and (every at, number in group_of {
+      number < leaders.size and threads[leaders[number]] == threads[at]
+    })
+    and (every a in 0..group_of.size {
+      every b in 0..group_of.size {
+        if threads[a] == threads[b] { group_of[a] == group_of[b] }
+      }
+    })
+}

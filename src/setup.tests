@@ -1,0 +1,26 @@
+import ./samples { Sketch, drawn }
+
+test "plain weave takes two shafts and two pedals" {
+  expect Setup.new(drawn("#.#. .#.# #.#.")) == Setup {
+    shafts: 2,
+    threading: [0, 1, 0, 1],
+    tie_up: [[true, false], [false, true]],
+    pedaling: [0, 1, 0],
+  }
+}
+
+test "a point twill is threaded there and back" {
+  setup = Setup.new(drawn("##...# .##.## ..###. #..#.."))
+  expect setup.threading == [0, 1, 2, 3, 2, 1] and setup.pedals() == 4
+}
+
+test "a blank drawing has one shaft, and a pedal that's tied to nothing" {
+  expect Setup.new(drawn(".. ..")).tie_up == [[false]]
+}
+
+test "there are as many shafts and pedals as distinct columns and rows" (sketch: Sketch) {
+  grid = sketch.grid()
+  setup = Setup.new(grid)
+  expect setup.shafts == Set.of(grid.columns).size
+  expect setup.pedals() == Set.of(grid.lines()).size
+}
