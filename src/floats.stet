@@ -1,0 +1,162 @@
+// Finds where a thread passes too many others without being woven in. The drawing repeats, so a
+// float that runs off one edge carries on from the other.
+import ./grid { Cell, Grid }
+
+// A run of equal crossings along a thread. A thread that's never woven in has one endless float, as
+// long as the repeat.
+pub data Float { start: Size, length: Size, is_endless: Bool = false }
+
+// Whether the float includes this crossing, in a repeat of `size` crossings.
+fn Float.covers(self, at: Size, size: Size) -> Bool {
+  @start <= at < @start + @length or at + size < @start + @length
+}
+
+// A crossing in two repeats of the thread, laid end to end.
+spec fn crossing(thread: [Bool], at: Int) -> Bool? {
+  thread.get(if at < thread.size { at } else { at - thread.size })
+}
+
+spec fn is_level(thread: [Bool], start: Int, length: Int) -> Bool {
+  every at in start..start + length { crossing(thread, at) == crossing(thread, start) }
+}
+
+// Whether the thread changes sides just before this crossing.
+spec fn is_turn(thread: [Bool], at: Int) -> Bool {
+  0 <= at < thread.size and crossing(thread, at + thread.size - 1) != crossing(thread, at)
+}
+
+// Whether this stretch stays on one side, and changes sides at both of its ends.
+spec fn is_float(thread: [Bool], start: Int, length: Int) -> Bool {
+  is_turn(thread, start)
+    and 0 < length < thread.size
+    and is_level(thread, start, length)
+    and crossing(thread, start + length) != crossing(thread, start)
+}
+
+spec fn is_woven_in(thread: [Bool]) -> Bool { thread.has(true) and thread.has(false) }
+
+// What's flagged is a whole float, and is too long.
+spec fn has_no_false_alarm(thread: [Bool], allowed: Int, flagged: [Float]) -> Bool {
+  every float in flagged {
+    is_float(thread, float.start, float.length) and float.length > allowed and not float.is_endless
+  }
+}
+
+// Every float that's too long, and starts earlier than `before`, is flagged.
+spec fn misses_none(thread: [Bool], allowed: Int, flagged: [Float], before: Int) -> Bool {
+  every start in 0..before {
+    every length in allowed + 1..thread.size {
+      if is_float(thread, start, length) {
+        any float in flagged { float.start == start and float.length == length }
+      }
+    }
+  }
+}
+
+// A thread that's never woven in is flagged however long a float is allowed.
+spec fn is_rightly_flagged(thread: [Bool], allowed: Int, flagged: [Float]) -> Bool {
+  if is_woven_in(thread) {
+    has_no_false_alarm(thread, allowed, flagged)
+      and misses_none(thread, allowed, flagged, thread.size)
+  } else {
+    flagged is [float] and float.start == 0 and float.length == thread.size and float.is_endless
+  }
+}
+
+// Returns the floats on either face that pass more than `allowed` threads.
+fn long_floats(thread: [Bool], allowed: Size) -> List<Float> {
+  claim is_rightly_flagged(thread, allowed, result)
+
+  if not (thread.has(true) and thread.has(false)) {
+    return [Float { start: 0, length: thread.size, is_endless: true }]
+  }
+
+  var found = List<Float>()
+  for start in 0..thread.size {
+    invariant has_no_false_alarm(thread, allowed, found)
+    invariant misses_none(thread, allowed, found, start)
+
+    previous = if start == 0 { thread.size - 1 } else { start - 1 }
+    if thread[previous] == thread[start] { continue }
+    length = float_length(thread, start)
+    if length > allowed { found.push(Float { start, length }) }
+  }
+
+  found
+}
+
+fn float_length(thread: [Bool], start: Size) -> Size {
+  proved require is_turn(thread, start)
+  claim is_float(thread, start, result)
+
+  var length = 1
+  while thread[(start + length) % thread.size] == thread[start] {
+    invariant 0 < length < thread.size and is_level(thread, start, length)
+
+    length += 1
+  }
+
+  length
+}
+
+// The floats that are too long, along each end and along each pick.
+pub data LongFloats { by_end: List<List<Float>>, by_pick: List<List<Float>> }
+
+pub fn LongFloats.new(grid: Grid, allowed: Size) -> LongFloats {
+  claim result.by_end.size == grid.ends() and result.by_pick.size == grid.picks
+  claim every end, column in grid.columns {
+    is_rightly_flagged(column.value, allowed, result.by_end[end])
+  }
+
+  claim every pick, row in grid.rows() {
+    is_rightly_flagged(row.value, allowed, result.by_pick[pick])
+  }
+
+  LongFloats {
+    by_end: grid.columns.map(column => long_floats(column.value, allowed)),
+    by_pick: grid.rows().map(row => long_floats(row.value, allowed)),
+  }
+}
+
+pub fn LongFloats.count(self) -> Int {
+  @by_end.sum(floats => floats.size) + @by_pick.sum(floats => floats.size)
+}
+
+pub fn LongFloats.along_end(self, cell: Cell) -> Float? {
+  @by_end[cell.end].first_where(float => float.covers(cell.pick, @by_pick.size))
+}
+
+pub fn LongFloats.along_pick(self, cell: Cell) -> Float? {
+  @by_pick[cell.pick].first_where(float => float.covers(cell.end, @by_end.size))
+}
+
+// **Nothing to snag.** A thread with no flag has no stretch that's too long, wherever it begins.
+pub proof fn unflagged_thread_is_sound(thread: [Bool], allowed: Size, start: Size) {
+  require is_rightly_flagged(thread, allowed, []), start < thread.size, allowed < thread.size
+  claim not is_level(thread, start, allowed + 1)
+
+  if is_level(thread, start, allowed + 1) { lies_in_a_float(thread, start, allowed + 1) }
+}
+
+// Grows a level stretch, a crossing at a time, until it's a whole float.
+proof fn lies_in_a_float(thread: [Bool], start: Int, length: Int) {
+  require is_woven_in(thread), 0 <= start < thread.size, 0 < length <= thread.size
+  require is_level(thread, start, length)
+  decreases thread.size - length
+  claim any first in 0..thread.size {
+    any whole in length..thread.size { is_float(thread, first, whole) }
+  }
+
+  prove every at in 0..thread.size {
+    crossing(thread, at) == some(thread[at])
+      and crossing(thread, at + thread.size) == some(thread[at])
+  }
+
+  prove length < thread.size
+
+  if not is_turn(thread, start) {
+    lies_in_a_float(thread, if start == 0 { thread.size - 1 } else { start - 1 }, length + 1)
+  } else if not is_float(thread, start, length) {
+    lies_in_a_float(thread, start, length + 1)
+  }
+}
