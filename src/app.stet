@@ -1,16 +1,46 @@
 // The state of the editor, and what the weaver can do to it. This knows nothing of keys or screens.
+import ./draft { Draft, Study }
 import ./grid { Cell, Grid }
 
-pub data App { grid: Grid, cursor: Cell = Cell { end: 0, pick: 0 } }
+// The event loop copies this for every key, so whatever is large is frozen.
+pub type App {
+  pub readonly study: Frozen<Study>,
+  pub readonly cursor: Cell = Cell { end: 0, pick: 0 },
+}
+
+pub fn App.new(draft: Draft) -> App { App { study: Frozen.of(Study.new(draft)) } }
+
+pub fn App.draft(self) -> read Draft { @study.draft }
+
+pub fn App.grid(self) -> read Grid { @study.draft.grid }
+
+// Every edit goes through here.
+pub fn App.change(edit self, apply: fn(edit Draft)) {
+  var changed = copy @draft()
+  apply(edit changed)
+  @study = Frozen.of(Study.new(changed))
+}
 
 // The drawing is one repeat of the cloth, so leaving by one edge comes back in by the other.
 pub fn App.move(edit self, across: Int, down: Int) {
   @cursor = Cell {
-    end: (@cursor.end + across).floor_mod(@grid.ends()),
-    pick: (@cursor.pick + down).floor_mod(@grid.picks),
+    end: (@cursor.end + across).floor_mod(@grid().ends()),
+    pick: (@cursor.pick + down).floor_mod(@grid().picks),
   }
 }
 
-pub fn App.flip_cell(edit self) {
-  @grid.set(@cursor, not @grid.is_over(@cursor.end, @cursor.pick))
+pub fn App.is_over_at_cursor(self) -> Bool { @grid().is_over(@cursor.end, @cursor.pick) }
+
+fn App.paint(edit self, is_over: Bool) {
+  cell = @cursor
+  @change((edit draft) => draft.grid.set(cell, is_over))
+}
+
+pub fn App.flip_cell(edit self) { @paint(not @is_over_at_cursor()) }
+
+// Moves, and paints the new cell like the one that the cursor left.
+pub fn App.drag(edit self, across: Int, down: Int) {
+  is_over = @is_over_at_cursor()
+  @move(across, down)
+  @paint(is_over)
 }

@@ -7,7 +7,7 @@ import screen_io { ScreenIo }
 import terminal
 import extra/term_ui as ui
 import ./app { App }
-import ./grid { Grid }
+import ./draft { Draft }
 import ./view
 
 // Draws a weave.
@@ -31,7 +31,7 @@ fn run_on_screen(edit app: App) -> ui.Ending {
 
 fn main() -> u8 {
   _ = cli.read<Options>("loom") catch e { return cli.report(e) }
-  var app = App { grid: Grid.new(12, 12, (_, _) => false) }
+  var app = App.new(Draft.starter())
   ending = run_on_screen(edit app) catch e {
     return io.report(1, "loom: can't use the terminal: {e}")
   }

@@ -1,9 +1,40 @@
 // A Session runs the view with no terminal.
+import ./draft { Draft }
+import ./grid { Grid }
 import ./samples { drawn }
 
-test "Space flips the cell under the cursor, which wraps round the edges" {
-  var app = App { grid: drawn("... ...") }, session = ui.Session.new((40, 10))
-  session.send_keys("\x1b[D\x1b[A ")
+data Outcome { app: App, frame: tui.Frame }
+
+fn Outcome.shows(self, text: Str) -> Bool { @frame.text().contains(text) }
+
+fn after(grid: Grid, keys: Str, size: (Int, Int) = (80, 24)) -> Outcome {
+  var app = App.new(Draft.new(grid)), session = ui.Session.new(size)
+  session.send_keys(keys, uses_alt: false)
   frame = session.render((edit provider) => with ui.View = edit provider { show(edit app) })
-  expect app.grid == drawn("... ..#") and frame.text().contains("..#")
+  Outcome { app, frame }
+}
+
+// Every end needs a shaft of its own.
+fn diagonal(size: Size) -> Grid { Grid.new(size, size, (end, pick) => end == pick) }
+
+test "Space flips the cell under the cursor, which wraps round the edges" {
+  expect after(drawn("... ..."), "\x1b[D\x1b[A ").app.grid() == drawn("... ..#")
+}
+
+test "a shifted move drags the paint along" {
+  expect after(drawn("... ..."), " L\x1b[1;2CJ").app.grid() == drawn("### ..#")
+}
+
+test "the threading, pedaling and tie-up are plotted round the drawing" {
+  outcome = after(drawn("#.# .#."), "")
+  expect outcome.shows(" 1 []· ██ ██·") and outcome.shows(" 2 · ██·  · ██")
+  expect outcome.shows(" 1 ██· ██ ██·")
+  expect outcome.shows("Shafts: 2 of 4")
+    and outcome.shows("End 1 (shaft 1) is over pick 1 (pedal 1).")
+}
+
+test "a large drawing scrolls to the cursor, and its setup is written as numbers" {
+  outcome = after(diagonal(100), "hk")
+  expect outcome.shows("[] 100") and outcome.shows("Shafts: 100 of 4!")
+  expect outcome.shows("5 6 7 8 9 0")
 }

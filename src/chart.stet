@@ -1,0 +1,171 @@
+// Draws a draft as weavers lay it out: the drawing, with its threading below, its pedaling to the
+// right, and the tie-up in the corner between those two.
+import extra/tui { Frame, Style }
+import ./draft { Study }
+import ./grid { Cell }
+
+// Two columns of a terminal make a cell that's about square.
+const cell_width = 2
+
+const faint = Style { dim: true }
+
+// The threads from `first` up to, but not including, `stop`.
+pub data Window { first: Int, stop: Int }
+
+// Shows as many threads as there's room for, and keeps the cursor near the middle of them.
+fn Window.around(cursor: Size, total: Size, room: Int) -> Window {
+  shown = room.clamp(1, total)
+  first = (cursor - shown / 2).clamp(0, total - shown)
+  Window { first, stop: first + shown }
+}
+
+// Where things go on a canvas. The threading and the pedaling are plotted if there's room for that
+// beside the whole drawing, and are otherwise written as numbers.
+pub type Layout {
+  pub readonly ends: Window,
+  pub readonly picks: Window,
+  cursor: Cell,
+  margin: Int,
+  plots_threading: Bool,
+  plots_pedaling: Bool,
+}
+
+pub fn Layout.new(study: Study, cursor: Cell, columns: Size, rows: Size) -> Layout {
+  grid = study.draft.grid
+  setup = study.setup
+  margin = digits(grid.picks) + 2
+  width = columns - margin - 1  // There's a gap before the pedaling,
+  height = rows - 2             // and a ruler above the drawing and a gap below it.
+  plots_threading = grid.picks + setup.shafts <= height
+  plots_pedaling = (grid.ends() + setup.pedals()) * cell_width <= width
+  Layout {
+    ends: Window.around(cursor.end, grid.ends(), (width - digits(setup.pedals())) / cell_width),
+    picks: Window.around(cursor.pick, grid.picks, height - digits(setup.shafts)),
+    cursor,
+    margin,
+    plots_threading,
+    plots_pedaling,
+  }
+}
+
+fn digits(number: Size) -> Size { "{number}".size }
+
+fn Layout.column_of(self, end: Int) -> Int { @margin + (end - @ends.first) * cell_width }
+
+fn Layout.row_of(self, pick: Int) -> Int { 1 + pick - @picks.first }
+
+fn Layout.pedal_column(self, pedal: Int) -> Int { @column_of(@ends.stop) + 1 + pedal * cell_width }
+
+fn Layout.shaft_row(self, shaft: Int) -> Int { @row_of(@picks.stop) + 1 + shaft }
+
+pub fn draw(edit frame: Frame, study: Study, layout: Layout) {
+  draw_rulers(edit frame, layout)
+  draw_crossings(edit frame, study, layout)
+  draw_threading(edit frame, study, layout)
+  draw_pedaling(edit frame, study, layout)
+  if layout.plots_threading and layout.plots_pedaling { draw_tie_up(edit frame, study, layout) }
+}
+
+fn draw_rulers(edit frame: Frame, layout: Layout) {
+  for end in layout.ends.first..layout.ends.stop {
+    if end % 4 == 0 { frame.put(layout.column_of(end), 0, "{end + 1}", faint) }
+  }
+
+  for pick in layout.picks.first..layout.picks.stop {
+    frame.put(0, layout.row_of(pick), "{pick + 1}".pad_start(layout.margin - 1), faint)
+  }
+}
+
+fn draw_crossings(edit frame: Frame, study: Study, layout: Layout) {
+  for pick in layout.picks.first..layout.picks.stop {
+    for end in layout.ends.first..layout.ends.stop {
+      cell = Cell { end, pick }
+      var look = Look { is_over: study.draft.grid.is_over(end, pick) }
+      if cell == layout.cursor { look = look.with_cursor() }
+      (text, style) = look.glyph()
+      frame.put(layout.column_of(end), layout.row_of(pick), text, style)
+    }
+  }
+}
+
+// How a crossing is shown. Whatever a color says, a sign says too, for terminals that have none.
+data Look { is_over: Bool, sign: Text? = none, color: tui.Color = :usual }
+
+fn Look.with_cursor(self) -> Look { Look { is_over: @is_over, sign: "[]", color: :green } }
+
+fn Look.glyph(self) -> (Text, Style) {
+  if @sign is some(sign) {
+    return (sign, Style { color: @color, bold: true, reverse: @is_over })
+  }
+
+  if @is_over {
+    ("██", Style { color: @color })
+  } else {
+    ("· ", Style { color: @color, dim: true })
+  }
+}
+
+// The shaft or the pedal at the cursor stands out, and so do those that the loom doesn't have.
+fn part_style(number: Size, at_cursor: Size, available: Size) -> Style {
+  Style {
+    color: if number == at_cursor { :green } else if number >= available { :red } else { :blue },
+  }
+}
+
+fn draw_plot_cell(edit frame: Frame, column: Int, row: Int, is_set: Bool, style: Style) {
+  if is_set { frame.put(column, row, "██", style) } else { frame.put(column, row, "·", faint) }
+}
+
+fn draw_threading(edit frame: Frame, study: Study, layout: Layout) {
+  setup = study.setup
+  for end in layout.ends.first..layout.ends.stop {
+    shaft = setup.threading[end]
+    style = part_style(shaft, setup.threading[layout.cursor.end], study.draft.limits.shafts)
+    column = layout.column_of(end)
+    if layout.plots_threading {
+      for row in 0..setup.shafts {
+        draw_plot_cell(edit frame, column, layout.shaft_row(row), row == shaft, style)
+      }
+    } else {
+      // The digits run downward, so that neighbors don't join into one number.
+      for row, digit in "{shaft + 1}".char_list() {
+        frame.put(column, layout.shaft_row(row), "{digit}", style)
+      }
+    }
+  }
+
+  if not layout.plots_threading { return }
+  for shaft in 0..setup.shafts {
+    frame.put(0, layout.shaft_row(shaft), "{shaft + 1}".pad_start(layout.margin - 1), faint)
+  }
+}
+
+fn draw_pedaling(edit frame: Frame, study: Study, layout: Layout) {
+  setup = study.setup
+  for pick in layout.picks.first..layout.picks.stop {
+    pedal = setup.pedaling[pick]
+    style = part_style(pedal, setup.pedaling[layout.cursor.pick], study.draft.limits.pedals)
+    row = layout.row_of(pick)
+    if layout.plots_pedaling {
+      for column in 0..setup.pedals() {
+        draw_plot_cell(edit frame, layout.pedal_column(column), row, column == pedal, style)
+      }
+    } else {
+      frame.put(layout.pedal_column(0), row, "{pedal + 1}", style)
+    }
+  }
+}
+
+fn draw_tie_up(edit frame: Frame, study: Study, layout: Layout) {
+  for pedal, ties in study.setup.tie_up {
+    for shaft, is_tied in ties {
+      draw_plot_cell(
+        edit frame,
+        layout.pedal_column(pedal),
+        layout.shaft_row(shaft),
+        is_tied,
+        Style { color: :magenta },
+      )
+    }
+  }
+}
