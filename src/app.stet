@@ -29,6 +29,14 @@ pub fn App.move(edit self, across: Int, down: Int) {
   }
 }
 
+// Goes to the next of these cells in reading order, and back to the first after the last.
+pub fn App.visit_next(edit self, cells: [Cell]) {
+  here = (@cursor.pick, @cursor.end)
+  if cells.min_by(cell => ((cell.pick, cell.end) <= here, cell.pick, cell.end)) is some(next) {
+    @cursor = next
+  }
+}
+
 pub fn App.is_over_at_cursor(self) -> Bool { @grid().is_over(@cursor.end, @cursor.pick) }
 
 fn App.paint(edit self, is_over: Bool) {

@@ -80,7 +80,7 @@ fn draw_crossings(edit frame: Frame, study: Study, layout: Layout) {
   for pick in layout.picks.first..layout.picks.stop {
     for end in layout.ends.first..layout.ends.stop {
       cell = Cell { end, pick }
-      var look = Look { is_over: study.draft.grid.is_over(end, pick) }
+      var look = usual_look(study, cell)
       if cell == layout.cursor { look = look.with_cursor() }
       (text, style) = look.glyph()
       frame.put(layout.column_of(end), layout.row_of(pick), text, style)
@@ -91,7 +91,22 @@ fn draw_crossings(edit frame: Frame, study: Study, layout: Layout) {
 // How a crossing is shown. Whatever a color says, a sign says too, for terminals that have none.
 data Look { is_over: Bool, sign: Text? = none, color: tui.Color = :usual }
 
-fn Look.with_cursor(self) -> Look { Look { is_over: @is_over, sign: "[]", color: :green } }
+// A long float is struck through in the direction that its thread runs.
+fn usual_look(study: Study, cell: Cell) -> Look {
+  is_over = study.draft.grid.is_over(cell.end, cell.pick)
+  match (study.floats.along_end(cell), study.floats.along_pick(cell)) {
+    (none, none) => Look { is_over }
+    (some(_), none) => Look { is_over, sign: "││", color: :red }
+    (none, some(_)) => Look { is_over, sign: "──", color: :red }
+    (some(_), some(_)) => Look { is_over, sign: "┼┼", color: :red }
+  }
+}
+
+// The cursor never hides all of a sign.
+fn Look.with_cursor(self) -> Look {
+  sign = @sign else return Look { is_over: @is_over, sign: "[]", color: :green }
+  Look { is_over: @is_over, sign: "[{sign.first_chars(1)}", color: :green }
+}
 
 fn Look.glyph(self) -> (Text, Style) {
   if @sign is some(sign) {

@@ -8,6 +8,19 @@ pub type Count = Size where it >= 1
 // What her loom has, and how many threads she lets a float pass.
 pub data Limits { shafts: Count = 4, pedals: Count = 6, longest_float: Count = 5 }
 
+pub type Limit = shafts | pedals | longest_float
+
+// Does nothing if that would leave less than one.
+pub fn Limits.adjust(edit self, limit: Limit, step: Int) {
+  edit count = match limit {
+    :shafts => @shafts
+    :pedals => @pedals
+    :longest_float => @longest_float
+  }
+
+  if Count.of(count + step) is some(adjusted) { count = adjusted }
+}
+
 pub data Draft { grid: Grid, limits: Limits }
 
 pub fn Draft.new(take grid: Grid) -> Draft { Draft { grid, limits: Limits {} } }

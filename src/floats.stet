@@ -122,6 +122,20 @@ pub fn LongFloats.count(self) -> Int {
   @by_end.sum(floats => floats.size) + @by_pick.sum(floats => floats.size)
 }
 
+// The cell where each float begins.
+pub fn LongFloats.starts(self) -> List<Cell> {
+  var cells = List<Cell>()
+  for end, floats in @by_end {
+    cells.append(floats.map(float => Cell { end, pick: float.start }))
+  }
+
+  for pick, floats in @by_pick {
+    cells.append(floats.map(float => Cell { end: float.start, pick }))
+  }
+
+  cells
+}
+
 pub fn LongFloats.along_end(self, cell: Cell) -> Float? {
   @by_end[cell.end].first_where(float => float.covers(cell.pick, @by_pick.size))
 }

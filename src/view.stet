@@ -3,7 +3,8 @@ import extra/term_ui as ui
 import extra/tui { Run, Style }
 import ./app { App }
 import ./chart { Layout }
-import ./draft { Study }
+import ./draft { Limit, Study }
+import ./floats { Float }
 
 const alarm = Style { color: :red, bold: true }
 
@@ -25,6 +26,7 @@ pub fn show(edit app: App) {
   ui.label(cursor_report(app))
   movement_keys(edit app)
   painting_keys(edit app)
+  loom_keys(edit app)
   if ui.is_pressed(:char('q'), help: "quit") { ui.quit() }
   ui.key_help()
 }
@@ -32,11 +34,13 @@ pub fn show(edit app: App) {
 fn summary(study: Study) {
   grid = study.draft.grid
   limits = study.draft.limits
+  flagged = study.floats.count()
   size = "{grid.ends().with_noun("end", "ends")} × {grid.picks.with_noun("pick", "picks")}"
   runs: List<Run> = [
     Run { text: size, style: Style { bold: true } },
     gauge("Shafts", study.setup.shafts, limits.shafts),
     gauge("Pedals", study.setup.pedals(), limits.pedals),
+    reading("Floats over {limits.longest_float}: {flagged}", flagged > 0),
   ]
   ui.styled_text(runs, wraps: false)
 }
@@ -60,10 +64,35 @@ fn workbench(app: App) {
 }
 
 fn cursor_report(app: App) -> Text {
+  warnings = float_warnings(app)
+  if not warnings.is_empty() { return warnings.join(" ") }
+
   setup = app.study.setup
   end = "End {app.cursor.end + 1} (shaft {setup.threading[app.cursor.end] + 1})"
   pick = "pick {app.cursor.pick + 1} (pedal {setup.pedaling[app.cursor.pick] + 1})"
   "{end} is {if app.is_over_at_cursor() { "over" } else { "under" }} {pick}."
+}
+
+fn float_warnings(app: App) -> List<Text> {
+  var warnings = List<Text>()
+  is_over = app.is_over_at_cursor()
+  if app.study.floats.along_end(app.cursor) is some(float) {
+    warnings.push("End {app.cursor.end + 1} {float_report(float, is_over, app.grid().picks)}.")
+  }
+
+  if app.study.floats.along_pick(app.cursor) is some(float) {
+    warnings.push(
+      "Pick {app.cursor.pick + 1} {float_report(float, not is_over, app.grid().ends())}."
+    )
+  }
+
+  warnings
+}
+
+fn float_report(float: Float, is_on_top: Bool, repeat: Size) -> Text {
+  if float.is_endless { return "is never woven in" }
+  edge = if float.start + float.length > repeat { " across the edge" } else { "" }
+  "floats {if is_on_top { "over" } else { "under" }} {float.length}{edge}"
 }
 
 fn movement_keys(edit app: App) {
@@ -83,4 +112,16 @@ fn painting_keys(edit app: App) {
       app.drag(way.across, way.down)
     }
   }
+}
+
+fn loom_keys(edit app: App) {
+  if ui.is_pressed(:char('n')) { app.visit_next(app.study.floats.starts()) }
+  limit_keys(edit app, :shafts, '-', '+')
+  limit_keys(edit app, :pedals, '[', ']')
+  limit_keys(edit app, :longest_float, '<', '>')
+}
+
+fn limit_keys(edit app: App, limit: Limit, fewer: Char, more: Char) {
+  if ui.is_pressed(:char(fewer)) { app.change((edit draft) => draft.limits.adjust(limit, -1)) }
+  if ui.is_pressed(:char(more)) { app.change((edit draft) => draft.limits.adjust(limit, 1)) }
 }

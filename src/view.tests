@@ -38,3 +38,22 @@ test "a large drawing scrolls to the cursor, and its setup is written as numbers
   expect outcome.shows("[] 100") and outcome.shows("Shafts: 100 of 4!")
   expect outcome.shows("5 6 7 8 9 0")
 }
+
+test "a float across the edge is struck through, and n goes to its start" {
+  grid = drawn("...#.#... ###.#.#.# .#.#.#.#.")
+  outcome = after(grid, "n")
+  expect outcome.shows(" 1 ──────██· ██[─────") and outcome.shows("Floats over 5: 1!")
+  expect outcome.shows("Pick 1 floats over 6 across the edge.")
+  expect after(grid, ">").shows("Floats over 6: 0")
+}
+
+test "n goes round all of the floats" {
+  grid = drawn("#.#. ##.. #.#.")
+  expect after(grid, "n").shows("End 4 is never woven in.")
+  expect after(grid, "nn").shows("End 1 is never woven in.")
+}
+
+test "the loom's shafts and pedals can be changed, but not to none" {
+  outcome = after(diagonal(4), "------+]][")
+  expect outcome.shows("Shafts: 4 of 2!") and outcome.shows("Pedals: 4 of 7")
+}
