@@ -1,11 +1,15 @@
 // The state of the editor, and what the weaver can do to it. This knows nothing of keys or screens.
 import ./draft { Draft, Study }
-import ./grid { Cell, Grid }
+import ./grid { Axis, Cell, Grid }
+
+type Versions = Frozen<List<Frozen<Draft>>>
 
 // The event loop copies this for every key, so whatever is large is frozen.
 pub type App {
   pub readonly study: Frozen<Study>,
   pub readonly cursor: Cell = Cell { end: 0, pick: 0 },
+  earlier: Versions = Frozen.of([]),
+  undone: Versions = Frozen.of([]),
 }
 
 pub fn App.new(draft: Draft) -> App { App { study: Frozen.of(Study.new(draft)) } }
@@ -14,11 +18,46 @@ pub fn App.draft(self) -> read Draft { @study.draft }
 
 pub fn App.grid(self) -> read Grid { @study.draft.grid }
 
-// Every edit goes through here.
+// Every edit goes through here, so that it can be undone.
 pub fn App.change(edit self, apply: fn(edit Draft)) {
   var changed = copy @draft()
   apply(edit changed)
-  @study = Frozen.of(Study.new(changed))
+  if changed == @draft() { return }
+
+  add_version(edit @earlier, @study.draft)
+  @undone = Frozen.of([])
+  @switch_to(changed)
+}
+
+pub fn App.undo(edit self) {
+  version = take_version(edit @earlier) else return
+  add_version(edit @undone, @study.draft)
+  @switch_to(version.value)
+}
+
+pub fn App.redo(edit self) {
+  version = take_version(edit @undone) else return
+  add_version(edit @earlier, @study.draft)
+  @switch_to(version.value)
+}
+
+fn add_version(edit versions: Versions, draft: Draft) {
+  versions.edit_value(list => list.push(Frozen.of(draft)))
+}
+
+fn take_version(edit versions: Versions) -> Frozen<Draft>? {
+  latest = try versions.value.last()
+  versions.edit_value(list => _ = list.pop())
+  latest
+}
+
+// If the drawing has shrunk from under the cursor, the cursor goes to the nearest cell.
+fn App.switch_to(edit self, draft: Draft) {
+  @study = Frozen.of(Study.new(draft))
+  @cursor = Cell {
+    end: min(@cursor.end, draft.grid.ends() - 1),
+    pick: min(@cursor.pick, draft.grid.picks - 1),
+  }
 }
 
 // The drawing is one repeat of the cloth, so leaving by one edge comes back in by the other.
@@ -51,4 +90,15 @@ pub fn App.drag(edit self, across: Int, down: Int) {
   is_over = @is_over_at_cursor()
   @move(across, down)
   @paint(is_over)
+}
+
+pub fn App.add_thread(edit self, axis: Axis) {
+  at = @cursor.thread(axis)
+  @change((edit draft) => draft.grid.duplicate(axis, at))
+}
+
+// The last end and the last pick stay.
+pub fn App.remove_thread(edit self, axis: Axis) {
+  at = @cursor.thread(axis)
+  if @grid().threads(axis) > 1 { @change((edit draft) => draft.grid.remove(axis, at)) }
 }

@@ -59,3 +59,47 @@ pub fn Grid.set(edit self, cell: Cell, is_over: Bool) {
 
   @columns[cell.end].edit_value(column => column[cell.pick] = is_over)
 }
+
+// The ends together are the warp, and the picks are the weft.
+pub type Axis = warp | weft
+
+pub fn Cell.thread(self, axis: Axis) -> Size {
+  match axis {
+    :warp => @end
+    :weft => @pick
+  }
+}
+
+pub fn Grid.threads(self, axis: Axis) -> Size {
+  match axis {
+    :warp => @ends()
+    :weft => @picks
+  }
+}
+
+// Puts a copy of a thread next to it.
+pub fn Grid.duplicate(edit self, axis: Axis, at: Size) {
+  require at < @threads(axis)
+
+  match axis {
+    :warp => @columns.insert(at, @columns[at])
+    :weft => self = Grid.new(
+      @ends(),
+      @picks + 1,
+      (end, pick) => @is_over(end, if pick > at { pick - 1 } else { pick }),
+    )
+  }
+}
+
+pub fn Grid.remove(edit self, axis: Axis, at: Size) {
+  require at < @threads(axis) and @threads(axis) > 1
+
+  match axis {
+    :warp => _ = @columns.remove(at)
+    :weft => self = Grid.new(
+      @ends(),
+      @picks - 1,
+      (end, pick) => @is_over(end, if pick >= at { pick + 1 } else { pick }),
+    )
+  }
+}

@@ -27,6 +27,7 @@ pub fn show(edit app: App) {
   movement_keys(edit app)
   painting_keys(edit app)
   loom_keys(edit app)
+  undo_keys(edit app)
   if ui.is_pressed(:char('q'), help: "quit") { ui.quit() }
   ui.key_help()
 }
@@ -107,6 +108,10 @@ fn movement_keys(edit app: App) {
 
 fn painting_keys(edit app: App) {
   if ui.is_pressed(:char(' '), help: "flip") { app.flip_cell() }
+  if ui.is_pressed(:char('e')) { app.add_thread(:warp) }
+  if ui.is_pressed(:char('E')) { app.remove_thread(:warp) }
+  if ui.is_pressed(:char('p')) { app.add_thread(:weft) }
+  if ui.is_pressed(:char('P')) { app.remove_thread(:weft) }
   for way in Direction.all {
     if ui.is_pressed(way.arrow, mods: :shift) or ui.is_pressed(:char(way.capital)) {
       app.drag(way.across, way.down)
@@ -124,4 +129,9 @@ fn loom_keys(edit app: App) {
 fn limit_keys(edit app: App, limit: Limit, fewer: Char, more: Char) {
   if ui.is_pressed(:char(fewer)) { app.change((edit draft) => draft.limits.adjust(limit, -1)) }
   if ui.is_pressed(:char(more)) { app.change((edit draft) => draft.limits.adjust(limit, 1)) }
+}
+
+fn undo_keys(edit app: App) {
+  if ui.is_pressed(:char('u')) { app.undo() }
+  if ui.is_pressed(:char('U')) { app.redo() }
 }

@@ -1,16 +1,20 @@
 // A Session runs the view with no terminal.
 import ./draft { Draft }
 import ./grid { Grid }
-import ./samples { drawn }
+import ./samples { Sketch, drawn }
 
 data Outcome { app: App, frame: tui.Frame }
 
 fn Outcome.shows(self, text: Str) -> Bool { @frame.text().contains(text) }
 
+fn render(edit session: ui.Session, edit app: App) -> tui.Frame {
+  session.render((edit provider) => with ui.View = edit provider { show(edit app) })
+}
+
 fn after(grid: Grid, keys: Str, size: (Int, Int) = (80, 24)) -> Outcome {
   var app = App.new(Draft.new(grid)), session = ui.Session.new(size)
   session.send_keys(keys, uses_alt: false)
-  frame = session.render((edit provider) => with ui.View = edit provider { show(edit app) })
+  frame = render(edit session, edit app)
   Outcome { app, frame }
 }
 
@@ -56,4 +60,42 @@ test "n goes round all of the floats" {
 test "the loom's shafts and pedals can be changed, but not to none" {
   outcome = after(diagonal(4), "------+]][")
   expect outcome.shows("Shafts: 4 of 2!") and outcome.shows("Pedals: 4 of 7")
+}
+
+test "threads are added and removed at the cursor" {
+  grid = drawn("#.. .#. ..#")
+  expect after(grid, "le").app.grid() == drawn("#... .##. ...#")
+  expect after(grid, "jp").app.grid() == drawn("#.. .#. .#. ..#")
+  expect after(grid, "lE").app.grid() == drawn("#. .. .#")
+  expect after(grid, "jP").app.grid() == drawn("#.. ..#")
+}
+
+test "the last end and the last pick can't be removed" {
+  expect after(drawn("#. .."), "hkEEEPPP").app.grid() == drawn("#")
+}
+
+test "edits are undone and redone, and a new edit ends the redoing" {
+  grid = drawn("...")
+  expect after(grid, " l u").app.grid() == drawn("#..")
+  expect after(grid, " l uuuUUU").app.grid() == drawn("##.")
+  expect after(grid, " ul U").app.grid() == drawn(".#.")
+}
+
+test "a key that changes nothing isn't a step to undo" {
+  expect after(drawn(".#"), " Lu").app.grid() == drawn(".#")
+}
+
+test "whatever keys are pressed, it can all be undone" (sketch: Sketch, choices: List<u8>) {
+  first = Draft.new(sketch.grid())
+  var app = App.new(first), session = ui.Session.new((40, 12))
+  _ = render(edit session, edit app)
+  for choice in choices {
+    events = session.active_events()
+    session.send_event(events[choice % events.size])
+    _ = render(edit session, edit app)
+    expect app.grid().has(app.cursor)
+  }
+
+  for _ in choices { app.undo() }
+  expect app.draft() == first
 }
