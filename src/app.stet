@@ -1,6 +1,10 @@
 // The state of the editor, and what the weaver can do to it. This knows nothing of keys or screens.
-import ./draft { Draft, Study }
+import ./draft { Count, Draft, Study }
+import ./dye { Dye }
 import ./grid { Axis, Cell, Grid }
+
+// What the weaver is doing, which decides what the screen shows and what the keys mean.
+pub type Mode = painting | dyeing(Axis) | viewing_cloth
 
 type Versions = Frozen<List<Frozen<Draft>>>
 
@@ -8,6 +12,7 @@ type Versions = Frozen<List<Frozen<Draft>>>
 pub type App {
   pub readonly study: Frozen<Study>,
   pub readonly cursor: Cell = Cell { end: 0, pick: 0 },
+  pub mode: Mode = :painting,
   earlier: Versions = Frozen.of([]),
   undone: Versions = Frozen.of([]),
 }
@@ -80,7 +85,7 @@ pub fn App.is_over_at_cursor(self) -> Bool { @grid().is_over(@cursor.end, @curso
 
 fn App.paint(edit self, is_over: Bool) {
   cell = @cursor
-  @change((edit draft) => draft.grid.set(cell, is_over))
+  @change((edit draft) => draft.paint(cell, is_over))
 }
 
 pub fn App.flip_cell(edit self) { @paint(not @is_over_at_cursor()) }
@@ -94,11 +99,27 @@ pub fn App.drag(edit self, across: Int, down: Int) {
 
 pub fn App.add_thread(edit self, axis: Axis) {
   at = @cursor.thread(axis)
-  @change((edit draft) => draft.grid.duplicate(axis, at))
+  @change((edit draft) => draft.duplicate(axis, at))
 }
 
 // The last end and the last pick stay.
 pub fn App.remove_thread(edit self, axis: Axis) {
   at = @cursor.thread(axis)
-  if @grid().threads(axis) > 1 { @change((edit draft) => draft.grid.remove(axis, at)) }
+  if @grid().threads(axis) > 1 { @change((edit draft) => draft.remove(axis, at)) }
+}
+
+// Moves on to the next thread, so that a stripe can be typed straight in.
+pub fn App.dye(edit self, axis: Axis, dye: Dye) {
+  at = @cursor.thread(axis)
+  @change((edit draft) => draft.dye(axis, at, dye))
+  match axis {
+    :warp => @move(1, 0)
+    :weft => @move(0, 1)
+  }
+}
+
+// Repeats the colors of the threads that come before the cursor.
+pub fn App.repeat_dyes(edit self, axis: Axis) {
+  count = Count.of(@cursor.thread(axis)) else return
+  @change((edit draft) => draft.repeat_dyes(axis, count))
 }

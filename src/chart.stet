@@ -1,7 +1,7 @@
 // Draws a draft as weavers lay it out: the drawing, with its threading below, its pedaling to the
 // right, and the tie-up in the corner between those two.
 import extra/tui { Frame, Style }
-import ./draft { Study }
+import ./draft { Draft, Study }
 import ./grid { Cell }
 
 // Two columns of a terminal make a cell that's about square.
@@ -33,9 +33,9 @@ pub type Layout {
 pub fn Layout.new(study: Study, cursor: Cell, columns: Size, rows: Size) -> Layout {
   grid = study.draft.grid
   setup = study.setup
-  margin = digits(grid.picks) + 2
+  margin = digits(max(grid.picks, setup.shafts)) + 2
   width = columns - margin - 1  // There's a gap before the pedaling,
-  height = rows - 2             // and a ruler above the drawing and a gap below it.
+  height = rows - 3             // and the ruler, the warp's colors and a gap take a row each.
   plots_threading = grid.picks + setup.shafts <= height
   plots_pedaling = (grid.ends() + setup.pedals()) * cell_width <= width
   Layout {
@@ -52,7 +52,7 @@ fn digits(number: Size) -> Size { "{number}".size }
 
 fn Layout.column_of(self, end: Int) -> Int { @margin + (end - @ends.first) * cell_width }
 
-fn Layout.row_of(self, pick: Int) -> Int { 1 + pick - @picks.first }
+fn Layout.row_of(self, pick: Int) -> Int { 2 + pick - @picks.first }
 
 fn Layout.pedal_column(self, pedal: Int) -> Int { @column_of(@ends.stop) + 1 + pedal * cell_width }
 
@@ -60,6 +60,7 @@ fn Layout.shaft_row(self, shaft: Int) -> Int { @row_of(@picks.stop) + 1 + shaft 
 
 pub fn draw(edit frame: Frame, study: Study, layout: Layout) {
   draw_rulers(edit frame, layout)
+  draw_dyes(edit frame, study.draft, layout)
   draw_crossings(edit frame, study, layout)
   draw_threading(edit frame, study, layout)
   draw_pedaling(edit frame, study, layout)
@@ -72,7 +73,17 @@ fn draw_rulers(edit frame: Frame, layout: Layout) {
   }
 
   for pick in layout.picks.first..layout.picks.stop {
-    frame.put(0, layout.row_of(pick), "{pick + 1}".pad_start(layout.margin - 1), faint)
+    frame.put(0, layout.row_of(pick), "{pick + 1}".pad_start(layout.margin - 2), faint)
+  }
+}
+
+fn draw_dyes(edit frame: Frame, draft: Draft, layout: Layout) {
+  for end in layout.ends.first..layout.ends.stop {
+    frame.put(layout.column_of(end), 1, "▀▀", Style { color: draft.warp[end].color })
+  }
+
+  for pick in layout.picks.first..layout.picks.stop {
+    frame.put(layout.margin - 1, layout.row_of(pick), "▌", Style { color: draft.weft[pick].color })
   }
 }
 
@@ -151,7 +162,7 @@ fn draw_threading(edit frame: Frame, study: Study, layout: Layout) {
 
   if not layout.plots_threading { return }
   for shaft in 0..setup.shafts {
-    frame.put(0, layout.shaft_row(shaft), "{shaft + 1}".pad_start(layout.margin - 1), faint)
+    frame.put(0, layout.shaft_row(shaft), "{shaft + 1}".pad_start(layout.margin - 2), faint)
   }
 }
 

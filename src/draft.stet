@@ -1,6 +1,7 @@
 // A draft is all that the weaver has decided, and a study adds what follows from it.
+import ./dye { Dye }
 import ./floats { LongFloats }
-import ./grid { Grid }
+import ./grid { Axis, Cell, Grid }
 import ./setup { Setup }
 
 pub type Count = Size where it >= 1
@@ -21,13 +22,58 @@ pub fn Limits.adjust(edit self, limit: Limit, step: Int) {
   if Count.of(count + step) is some(adjusted) { count = adjusted }
 }
 
-pub data Draft { grid: Grid, limits: Limits }
+pub type Draft {
+  pub readonly grid: Grid,
+  pub readonly warp: List<Dye>,
+  pub readonly weft: List<Dye>,
+  pub limits: Limits,
+}
+  // Every thread has a color.
+  claim @warp.size == @grid.ends() and @weft.size == @grid.picks
 
-pub fn Draft.new(take grid: Grid) -> Draft { Draft { grid, limits: Limits {} } }
+pub fn Draft.new(grid: Grid) -> Draft {
+  Draft {
+    grid,
+    warp: List.filled(grid.ends(), Dye.indigo),
+    weft: List.filled(grid.picks, Dye.natural),
+    limits: Limits {},
+  }
+}
 
 // A twill, since a blank drawing isn't cloth at all and would be flagged from top to bottom.
 pub fn Draft.starter() -> Draft {
   Draft.new(Grid.new(12, 12, (end, pick) => (end - pick).floor_mod(4) < 2))
+}
+
+pub fn Draft.paint(edit self, cell: Cell, is_over: Bool) { @grid.set(cell, is_over) }
+
+fn Draft.dyes(self, axis: Axis) -> edit List<Dye> {
+  match axis {
+    :warp => @warp
+    :weft => @weft
+  }
+}
+
+// Puts a copy of a thread next to it.
+pub fn Draft.duplicate(edit self, axis: Axis, at: Size) {
+  edit dyes = @dyes(axis)
+  dyes.insert(at, dyes[at])
+  @grid.duplicate(axis, at)
+}
+
+pub fn Draft.remove(edit self, axis: Axis, at: Size) {
+  _ = @dyes(axis).remove(at)
+  @grid.remove(axis, at)
+}
+
+pub fn Draft.dye_of(self, axis: Axis, at: Size) -> Dye { @dyes(axis)[at] }
+
+pub fn Draft.dye(edit self, axis: Axis, at: Size, dye: Dye) { @dyes(axis)[at] = dye }
+
+// Carries the colors of the first `count` threads on across the rest.
+pub fn Draft.repeat_dyes(edit self, axis: Axis, count: Count) {
+  edit dyes = @dyes(axis)
+  for at in count..dyes.size { dyes[at] = dyes[at - count] }
 }
 
 // Nothing can edit a study, so its setup and its floats are never stale.

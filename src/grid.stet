@@ -61,7 +61,10 @@ pub fn Grid.set(edit self, cell: Cell, is_over: Bool) {
 }
 
 // The ends together are the warp, and the picks are the weft.
-pub type Axis = warp | weft
+pub table Axis | thread_name: Str {
+  warp         | "end"
+  weft         | "pick"
+}
 
 pub fn Cell.thread(self, axis: Axis) -> Size {
   match axis {

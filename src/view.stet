@@ -3,8 +3,11 @@ import extra/term_ui as ui
 import extra/tui { Run, Style }
 import ./app { App }
 import ./chart { Layout }
+import ./cloth
 import ./draft { Limit, Study }
+import ./dye { Dye }
 import ./floats { Float }
+import ./grid { Axis }
 
 const alarm = Style { color: :red, bold: true }
 
@@ -22,14 +25,54 @@ table Direction | arrow: tui.Key | letter: Char | capital: Char | leap_key: tui.
 // This runs again after every key or timer, so the state only changes inside a handler.
 pub fn show(edit app: App) {
   summary(app.study.value)
+  match app.mode {
+    :painting => painting(edit app)
+    :dyeing(axis) => dyeing(edit app, axis)
+    :viewing_cloth => ui.canvas((edit frame) => cloth.draw(edit frame, app.draft()))
+  }
+
+  if app.mode is not :painting and ui.is_pressed(:escape, help: "back") { app.mode = :painting }
+  if ui.is_pressed(:char('q'), help: if app.mode is :painting { "quit" } else { "" }) { ui.quit() }
+  ui.key_help()
+}
+
+fn painting(edit app: App) {
   workbench(app)
   ui.label(cursor_report(app))
   movement_keys(edit app)
   painting_keys(edit app)
   loom_keys(edit app)
   undo_keys(edit app)
-  if ui.is_pressed(:char('q'), help: "quit") { ui.quit() }
-  ui.key_help()
+  if ui.is_pressed(:char('c'), help: "color") { app.mode = :dyeing(:warp) }
+  if ui.is_pressed(:char('w'), help: "cloth") { app.mode = :viewing_cloth }
+}
+
+fn dyeing(edit app: App, axis: Axis) {
+  workbench(app)
+  palette(app, axis)
+  movement_keys(edit app)
+  undo_keys(edit app)
+  for dye in Dye.all {
+    if ui.is_pressed(:char(dye.key)) { app.dye(axis, dye) }
+  }
+
+  other: Axis = if axis is :warp { :weft } else { :warp }
+  if ui.is_pressed(:tab, help: "color the {other.thread_name}s") { app.mode = :dyeing(other) }
+  if ui.is_pressed(:char('r'), help: "repeat the colors before the cursor") {
+    app.repeat_dyes(axis)
+  }
+}
+
+fn palette(app: App, axis: Axis) {
+  at = app.cursor.thread(axis)
+  var runs = List<Run>()
+  for dye in Dye.all {
+    runs.push(Run { text: "{dye.key}", style: Style { bold: true } })
+    runs.push(Run { text: "██  ", style: Style { color: dye.color } })
+  }
+
+  runs.push(Run { text: "{axis.thread_name} {at + 1} is {app.draft().dye_of(axis, at).name}" })
+  ui.styled_text(runs, wraps: false)
 }
 
 fn summary(study: Study) {
@@ -54,13 +97,16 @@ fn reading(text: Str, is_trouble: Bool) -> Run {
   if is_trouble { Run { text: "  {text}!", style: alarm } } else { Run { text: "  {text} " } }
 }
 
+// The chart, with the cloth beside it.
 fn workbench(app: App) {
-  ui.canvas((edit frame) => {
-    chart.draw(
-      edit frame,
-      app.study.value,
-      Layout.new(app.study.value, app.cursor, frame.columns, frame.rows),
-    )
+  study = app.study.value
+  ui.row(gap: 2, () => {
+    ui.canvas(width: :weighted(3), (edit frame) => {
+      layout = Layout.new(study, app.cursor, frame.columns, frame.rows)
+      chart.draw(edit frame, study, layout)
+    })
+
+    ui.canvas((edit frame) => cloth.draw(edit frame, study.draft))
   })
 }
 

@@ -31,8 +31,8 @@ test "a shifted move drags the paint along" {
 
 test "the threading, pedaling and tie-up are plotted round the drawing" {
   outcome = after(drawn("#.# .#."), "")
-  expect outcome.shows(" 1 []· ██ ██·") and outcome.shows(" 2 · ██·  · ██")
-  expect outcome.shows(" 1 ██· ██ ██·")
+  expect outcome.shows("1 ▌[]· ██ ██·") and outcome.shows("2 ▌· ██·  · ██")
+  expect outcome.shows("1  ██· ██ ██·")
   expect outcome.shows("Shafts: 2 of 4")
     and outcome.shows("End 1 (shaft 1) is over pick 1 (pedal 1).")
 }
@@ -46,7 +46,7 @@ test "a large drawing scrolls to the cursor, and its setup is written as numbers
 test "a float across the edge is struck through, and n goes to its start" {
   grid = drawn("...#.#... ###.#.#.# .#.#.#.#.")
   outcome = after(grid, "n")
-  expect outcome.shows(" 1 ──────██· ██[─────") and outcome.shows("Floats over 5: 1!")
+  expect outcome.shows("1 ▌──────██· ██[─────") and outcome.shows("Floats over 5: 1!")
   expect outcome.shows("Pick 1 floats over 6 across the edge.")
   expect after(grid, ">").shows("Floats over 6: 0")
 }
@@ -99,3 +99,16 @@ test "whatever keys are pressed, it can all be undone" (sketch: Sketch, choices:
   for _ in choices { app.undo() }
   expect app.draft() == first
 }
+
+test "a stripe is typed in and repeated" {
+  app = after(diagonal(5), "c13r\t4r").app
+  expect app.draft().warp == [:natural, :madder, :natural, :madder, :natural]
+  expect app.draft().weft.all(dye => dye is :gold)
+}
+
+test "colors stay with their threads as others come and go" {
+  expect after(diagonal(3), "c345\x1bEe").app.draft().warp == [:gold, :gold, :moss]
+  expect after(diagonal(3), "c\t345\x1bPp").app.draft().weft == [:gold, :gold, :moss]
+}
+
+test "w fills the screen with cloth" { expect after(diagonal(2), "w").shows("▀▄".repeat(40)) }

@@ -1,0 +1,33 @@
+// Previews the woven cloth: the repeat over and over, in the colors of its yarns.
+import extra/tui { Frame, Style }
+import ./draft { Draft }
+import ./dye { Dye }
+
+// What shows at one crossing of the cloth.
+data Face { is_end: Bool, dye: Dye }
+
+fn face_at(draft: Draft, across: Int, down: Int) -> Face {
+  end = across % draft.grid.ends()
+  pick = down % draft.grid.picks
+  is_end = draft.grid.is_over(end, pick)
+  Face { is_end, dye: if is_end { draft.warp[end] } else { draft.weft[pick] } }
+}
+
+// Each character holds two crossings. Its ink is the ends, so the weave shows without color too.
+pub fn draw(edit frame: Frame, draft: Draft) {
+  for row in 0..frame.rows {
+    for column in 0..frame.columns {
+      upper = face_at(draft, column, 2 * row)
+      lower = face_at(draft, column, 2 * row + 1)
+      (block, ink, paper) = if upper == lower {
+        (if upper.is_end { "█" } else { " " }, upper, lower)
+      } else if lower.is_end {
+        ("▄", lower, upper)
+      } else {
+        ("▀", upper, lower)
+      }
+
+      frame.put(column, row, block, Style { color: ink.dye.color, background: paper.dye.color })
+    }
+  }
+}
