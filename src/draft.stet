@@ -40,6 +40,12 @@ pub fn Draft.new(grid: Grid) -> Draft {
   }
 }
 
+// Returns none unless there's a color for each thread.
+pub fn Draft.from_parts(grid: Grid, warp: [Dye], weft: [Dye], limits: Limits) -> Draft? {
+  if warp.size != grid.ends() or weft.size != grid.picks { return none }
+  Draft { grid, warp, weft, limits }
+}
+
 // A twill, since a blank drawing isn't cloth at all and would be flagged from top to bottom.
 pub fn Draft.starter() -> Draft {
   Draft.new(Grid.new(12, 12, (end, pick) => (end - pick).floor_mod(4) < 2))

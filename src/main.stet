@@ -1,26 +1,51 @@
-// loom
+// loom FILE
 //
-// Shows a screen on the terminal until the user quits.
+// Draws a weave, and works out how to set a loom up for it. FILE is saved as the drawing changes.
 import cli
 import io
 import screen_io { ScreenIo }
 import terminal
 import extra/term_ui as ui
 import ./app { App }
-import ./draft { Draft }
+import ./draft_file { DraftFile }
 import ./view
 
-// Draws a weave.
-data Options is cli.Cli {}
+// Draws a weave, and works out how to set a loom up for it. The drawing is kept in FILE.
+data Options { file: cli.File }
+
+Options is cli.Cli { file as "FILE" }
 
 // How long the program has to finish after a signal such as SIGTERM.
 const time_to_stop = 5s
 
+const save_interval = 1s
+
+type Session { app: App, file: DraftFile, save_failure: Text? = none }
+
+fn Session.save(edit self) {
+  @save_failure = none
+  @file.save(@app.draft()) catch e { @save_failure = "{e}" }
+}
+
+fn Session.overwrite(edit self) {
+  @save_failure = none
+  @file.overwrite(@app.draft()) catch e { @save_failure = "{e}" }
+}
+
+fn Session.show(edit self) {
+  if @save_failure is some(reason) { view.warning("Not saved (Ctrl-S to overwrite): {reason}") }
+  view.show(edit @app)
+  if ui.every("save", save_interval) { @save() }
+  if ui.is_pressed(:char('s'), mods: :ctrl) { @overwrite() }
+}
+
 // Takes over the terminal, runs the view until it ends, and then puts the terminal back.
-fn run_on_screen(edit app: App) -> ui.Ending {
+fn run_on_screen(edit session: Session) -> ui.Ending {
+  // Alt isn't used, so Esc and a quick second key are two keys.
+  options = ui.Options { uses_alt: false, uses_mouse: false }
   (ending, received) = terminal.full_screen(time_to_stop, screen => with ScreenIo = screen.io() {
-    ui.run(edit app, (edit draft, edit provider) => with ui.View = edit provider {
-      view.show(edit draft)
+    ui.run(edit session, options, (edit current, edit provider) => with ui.View = edit provider {
+      current.show()
     })
   })
 
@@ -29,16 +54,26 @@ fn run_on_screen(edit app: App) -> ui.Ending {
   ending
 }
 
-fn main() -> u8 {
-  _ = cli.read<Options>("loom") catch e { return cli.report(e) }
-  var app = App.new(Draft.starter())
-  ending = run_on_screen(edit app) catch e {
-    return io.report(1, "loom: can't use the terminal: {e}")
-  }
-
-  // Save the user's work however it ended, but act on what they chose only after a quit.
-  match ending {
+fn edit_draft(path: Path) -> u8 {
+  file = DraftFile.open(path) catch e { return io.report(1, "loom: can't open the file: {e}") }
+  var session = Session { app: App.new(file.draft.value), file }
+  exit_code: u8 = match run_on_screen(edit session) {
     :quit => 0
     :interrupted => 130  // as a shell reports Ctrl-C
+  } catch e {
+    io.report(1, "loom: can't use the terminal: {e}")
   }
+
+  // The work is saved however the session ended.
+  session.file.save(session.app.draft()) catch e {
+    Console.print(draft_file.encode(session.app.draft()))
+    return io.report(1, "loom: can't save the drawing, so it's printed above: {e}")
+  }
+
+  exit_code
+}
+
+fn main() -> u8 {
+  options = cli.read<Options>("loom") catch e { return cli.report(e) }
+  edit_draft(options.file.path())
 }

@@ -1,35 +1,87 @@
 // These tests run the real main on a fake terminal. Time is simulated, so waiting takes no time.
 import sockets { FakeSignals }
-import system { FakeEnv, FakeLog, FakeStdin, FakeStdout }
+import system { FakeDisk, FakeEnv, FakeLog, FakeStdin, FakeStdout }
+import tasks
 import unix { FakeTerminal }
 
-with Env = FakeEnv.new(),
+with Env = FakeEnv { vars: Map(), arguments: ["scarf.json"] },
+  Fs, Disk, FileInfo, FileControl = FakeDisk.new(),
   Log = FakeLog.new(),
   Signals = FakeSignals.new(),
   Stdin = FakeStdin { input: [], stays_open: true },
   Stdout, Console = FakeStdout.new(),
   Terminal = FakeTerminal.new()
 
-test "q quits, and the terminal is put back" {
-  // If the q were lost, the program would rightly keep running.
-  run_as_written()
-  Stdin.after(1s, " ")
-  Stdin.after(2s, "q")
-  expect main() == 0 and Terminal.mode is :normal
-  expect Stdout.out.contains("flip")
+// The starter's first pick, once Space has flipped its first cell.
+const flipped = ".#..##..##.."
+
+fn first_saved_pick() -> Text { DraftFile.open_existing("scarf.json").draft.grid.lines()[0] }
+
+test "q saves and quits, and the next run carries on" {
+  run_as_written()  // If the q were lost, the program would rightly keep running.
+  Stdin.after(100ms, " q")
+  expect main() == 0 and Terminal.mode is :normal and first_saved_pick() == flipped
+
+  Stdin.after(100ms, "l q")
+  expect main() == 0 and first_saved_pick() == "....##..##.."
 }
 
-test "Ctrl-C isn't a success" {
+test "just looking makes no file" {
   run_as_written()
-  Stdin.after(1s, "\x03")
-  expect main() == 130
+  Stdin.after(5s, "q")
+  expect main() == 0 and Fs.files.is_empty()
 }
 
-test "the terminal is put back after SIGTERM" {
-  run_as_written()  // If the signal were lost, the program would rightly keep running.
-  Signals.after(1s, :term)
+test "Ctrl-C saves, but isn't a success" {
+  run_as_written()
+  Stdin.after(100ms, " \x03")
+  expect main() == 130 and first_saved_pick() == flipped
+}
+
+test "SIGTERM saves, and the terminal is put back" {
+  run_as_written()
+  Stdin.after(100ms, " ")
+  Signals.after(200ms, :term)
   _ = main()
   expect Terminal.mode is :normal and Signals.exit_signal == :term
+  expect first_saved_pick() == flipped
+}
+
+test "a drawing that can't be saved is printed at the end" {
+  run_as_written()
+  Fs.free_bytes = 0
+  Stdin.after(100ms, " ")
+  Stdin.after(3s, "q")
+  expect main() == 1
+  expect Stdout.out.contains("Not saved") and Stdout.out.contains(flipped)
+}
+
+test "a file that isn't a draft is left alone" {
+  run_as_written()
+  Fs.files["scarf.json"] = copy "shopping list".bytes
+  expect main() == 1 and Fs.files["scarf.json"] == "shopping list"
+}
+
+// Runs main while something else writes the file, and then types the keys.
+fn run_beside_another_writer(keys: Str) -> u8 {
+  run_as_written()
+  Stdin.after(2s, keys)
+  (exit_code, _) = tasks.all(
+    () => main(),
+    () => {
+      _ = tasks.sleep(1s)
+      io.save("scarf.json", "theirs")
+    },
+  )
+  exit_code
+}
+
+test "changes that something else made aren't written over" {
+  expect run_beside_another_writer(" q") == 1 and Fs.files["scarf.json"] == "theirs"
+}
+
+test "Ctrl-S does write over them" {
+  expect run_beside_another_writer(" \x13q") == 0 and first_saved_pick() == flipped
 }
 
 test "it says so if there's no terminal" {

@@ -36,6 +36,8 @@ pub fn show(edit app: App) {
   ui.key_help()
 }
 
+pub fn warning(text: Str) { ui.label(text, style: alarm) }
+
 fn painting(edit app: App) {
   workbench(app)
   ui.label(cursor_report(app))
