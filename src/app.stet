@@ -4,7 +4,7 @@ import ./dye { Dye }
 import ./grid { Axis, Cell, Grid }
 
 // What the weaver is doing, which decides what the screen shows and what the keys mean.
-pub type Mode = painting | dyeing(Axis) | viewing_cloth
+pub type Mode = painting | dyeing(Axis) | viewing_cloth | reading(Frozen<List<Text>>)
 
 type Versions = Frozen<List<Frozen<Draft>>>
 

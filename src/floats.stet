@@ -1,6 +1,6 @@
 // Finds where a thread passes too many others without being woven in. The drawing repeats, so a
 // float that runs off one edge carries on from the other.
-import ./grid { Cell, Grid }
+import ./grid { Axis, Cell, Grid }
 
 // A run of equal crossings along a thread. A thread that's never woven in has one endless float, as
 // long as the repeat.
@@ -9,6 +9,20 @@ pub data Float { start: Size, length: Size, is_endless: Bool = false }
 // Whether the float includes this crossing, in a repeat of `size` crossings.
 fn Float.covers(self, at: Size, size: Size) -> Bool {
   @start <= at < @start + @length or at + size < @start + @length
+}
+
+// Words a float that lies along this end or pick.
+pub fn Float.describe(self, grid: Grid, axis: Axis, thread: Size) -> Text {
+  name = "{axis.thread_title} {thread + 1}"
+  if @is_endless { return "{name} is never woven in" }
+
+  is_on_top = match axis {
+    :warp => grid.is_over(thread, @start)
+    :weft => not grid.is_over(@start, thread)
+  }
+
+  edge = if @start + @length > grid.threads(axis.other()) { " across the edge" } else { "" }
+  "{name} floats {if is_on_top { "over" } else { "under" }} {@length}{edge}"
 }
 
 // A crossing in two repeats of the thread, laid end to end.
@@ -120,6 +134,13 @@ pub fn LongFloats.new(grid: Grid, allowed: Size) -> LongFloats {
 
 pub fn LongFloats.count(self) -> Int {
   @by_end.sum(floats => floats.size) + @by_pick.sum(floats => floats.size)
+}
+
+pub fn LongFloats.along(self, axis: Axis) -> [List<Float>] {
+  match axis {
+    :warp => @by_end
+    :weft => @by_pick
+  }
 }
 
 // The cell where each float begins.

@@ -36,6 +36,10 @@ pub fn Grid.lines(self) -> List<Text> {
 
 pub fn Grid.ends(self) -> Size { @columns.size }
 
+pub fn Grid.dimensions(self) -> Text {
+  "{@ends().with_noun("end", "ends")} × {@picks.with_noun("pick", "picks")}"
+}
+
 pub fn Grid.has(self, cell: Cell) -> Bool { cell.end < @ends() and cell.pick < @picks }
 
 pub fn Grid.is_over(self, end: Size, pick: Size) -> Bool {
@@ -61,9 +65,13 @@ pub fn Grid.set(edit self, cell: Cell, is_over: Bool) {
 }
 
 // The ends together are the warp, and the picks are the weft.
-pub table Axis | thread_name: Str {
-  warp         | "end"
-  weft         | "pick"
+pub table Axis | thread_name: Str | thread_title: Str {
+  warp         | "end"            | "End"
+  weft         | "pick"           | "Pick"
+}
+
+pub fn Axis.other(self) -> Axis {
+  if self is :warp { :weft } else { :warp }
 }
 
 pub fn Cell.thread(self, axis: Axis) -> Size {

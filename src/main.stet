@@ -1,4 +1,4 @@
-// loom FILE
+// loom [--print] FILE
 //
 // Draws a weave, and works out how to set a loom up for it. FILE is saved as the drawing changes.
 import cli
@@ -7,11 +7,16 @@ import screen_io { ScreenIo }
 import terminal
 import extra/term_ui as ui
 import ./app { App }
+import ./draft { Study }
 import ./draft_file { DraftFile }
+import ./sheet
 import ./view
 
 // Draws a weave, and works out how to set a loom up for it. The drawing is kept in FILE.
-data Options { file: cli.File }
+data Options {
+  file: cli.File,
+  print: Bool,  // print the threading and pedaling instructions, and stop
+}
 
 Options is cli.Cli { file as "FILE" }
 
@@ -73,7 +78,17 @@ fn edit_draft(path: Path) -> u8 {
   exit_code
 }
 
+fn print_sheet(path: Path) -> u8 {
+  file = DraftFile.open_existing(path) catch e {
+    return io.report(1, "loom: can't open the file: {e}")
+  }
+
+  for line in sheet.lines(Study.new(file.draft.value)) { Console.print(line) }
+  0
+}
+
 fn main() -> u8 {
   options = cli.read<Options>("loom") catch e { return cli.report(e) }
-  edit_draft(options.file.path())
+  path = options.file.path()
+  if options.print { print_sheet(path) } else { edit_draft(path) }
 }

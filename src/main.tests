@@ -88,3 +88,13 @@ test "it says so if there's no terminal" {
   Terminal.attached = false
   expect main() == 1 and Log.lines.any(line => line.contains("can't use the terminal"))
 }
+
+test "--print prints the instructions, and needs a file but no terminal" {
+  run_as_written()
+  Terminal.attached = false
+  Env.arguments = ["--print", "scarf.json"]
+  expect main() == 1 and Stdout.out.is_empty()
+
+  io.save("scarf.json", draft_file.encode(draft.Draft.starter()))
+  expect main() == 0 and Stdout.out.contains("Pedal 4 raises shafts 1, 4\n")
+}

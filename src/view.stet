@@ -8,6 +8,7 @@ import ./draft { Limit, Study }
 import ./dye { Dye }
 import ./floats { Float }
 import ./grid { Axis }
+import ./sheet
 
 const alarm = Style { color: :red, bold: true }
 
@@ -29,6 +30,7 @@ pub fn show(edit app: App) {
     :painting => painting(edit app)
     :dyeing(axis) => dyeing(edit app, axis)
     :viewing_cloth => ui.canvas((edit frame) => cloth.draw(edit frame, app.draft()))
+    :reading(page) => ui.scroll_list("sheet", page.value.size, at => ui.text(page.value[at]))
   }
 
   if app.mode is not :painting and ui.is_pressed(:escape, help: "back") { app.mode = :painting }
@@ -47,6 +49,9 @@ fn painting(edit app: App) {
   undo_keys(edit app)
   if ui.is_pressed(:char('c'), help: "color") { app.mode = :dyeing(:warp) }
   if ui.is_pressed(:char('w'), help: "cloth") { app.mode = :viewing_cloth }
+  if ui.is_pressed(:char('i'), help: "instructions") {
+    app.mode = :reading(Frozen.of(sheet.lines(app.study.value)))
+  }
 }
 
 fn dyeing(edit app: App, axis: Axis) {
@@ -58,7 +63,7 @@ fn dyeing(edit app: App, axis: Axis) {
     if ui.is_pressed(:char(dye.key)) { app.dye(axis, dye) }
   }
 
-  other: Axis = if axis is :warp { :weft } else { :warp }
+  other = axis.other()
   if ui.is_pressed(:tab, help: "color the {other.thread_name}s") { app.mode = :dyeing(other) }
   if ui.is_pressed(:char('r'), help: "repeat the colors before the cursor") {
     app.repeat_dyes(axis)
@@ -78,12 +83,10 @@ fn palette(app: App, axis: Axis) {
 }
 
 fn summary(study: Study) {
-  grid = study.draft.grid
   limits = study.draft.limits
   flagged = study.floats.count()
-  size = "{grid.ends().with_noun("end", "ends")} × {grid.picks.with_noun("pick", "picks")}"
   runs: List<Run> = [
-    Run { text: size, style: Style { bold: true } },
+    Run { text: study.draft.grid.dimensions(), style: Style { bold: true } },
     gauge("Shafts", study.setup.shafts, limits.shafts),
     gauge("Pedals", study.setup.pedals(), limits.pedals),
     reading("Floats over {limits.longest_float}: {flagged}", flagged > 0),
@@ -123,25 +126,17 @@ fn cursor_report(app: App) -> Text {
 }
 
 fn float_warnings(app: App) -> List<Text> {
+  floats = app.study.floats
   var warnings = List<Text>()
-  is_over = app.is_over_at_cursor()
-  if app.study.floats.along_end(app.cursor) is some(float) {
-    warnings.push("End {app.cursor.end + 1} {float_report(float, is_over, app.grid().picks)}.")
+  if floats.along_end(app.cursor) is some(float) {
+    warnings.push("{float.describe(app.grid(), :warp, app.cursor.end)}.")
   }
 
-  if app.study.floats.along_pick(app.cursor) is some(float) {
-    warnings.push(
-      "Pick {app.cursor.pick + 1} {float_report(float, not is_over, app.grid().ends())}."
-    )
+  if floats.along_pick(app.cursor) is some(float) {
+    warnings.push("{float.describe(app.grid(), :weft, app.cursor.pick)}.")
   }
 
   warnings
-}
-
-fn float_report(float: Float, is_on_top: Bool, repeat: Size) -> Text {
-  if float.is_endless { return "is never woven in" }
-  edge = if float.start + float.length > repeat { " across the edge" } else { "" }
-  "floats {if is_on_top { "over" } else { "under" }} {float.length}{edge}"
 }
 
 fn movement_keys(edit app: App) {

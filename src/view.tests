@@ -112,3 +112,9 @@ test "colors stay with their threads as others come and go" {
 }
 
 test "w fills the screen with cloth" { expect after(diagonal(2), "w").shows("▀▄".repeat(40)) }
+
+test "i shows the instructions, until Esc" {
+  expect after(diagonal(5), "i").shows("Shaft  1  2  3  4  5")
+  expect after(diagonal(5), "i").shows("Too many shafts: the loom has 4.")
+  expect not after(diagonal(5), "i\x1b").shows("THREADING")
+}

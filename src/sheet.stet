@@ -1,0 +1,119 @@
+// The instructions that the weaver takes to her loom.
+import ./draft { Study }
+import ./dye { Dye }
+import ./grid { Axis }
+
+// Threads are listed in blocks of this many, so that she can keep her place.
+const block_size = 12
+
+pub fn lines(study: Study) -> List<Text> {
+  var page = overview(study)
+  section(
+    edit page,
+    "THREADING, from the left of the drawing",
+    blocks(:warp, "Shaft", study.setup.threading),
+  )
+  section(edit page, "TIE-UP, for a loom whose pedals raise the shafts", tie_up(study.setup.tie_up))
+  section(
+    edit page,
+    "PEDALING, from the top of the drawing",
+    blocks(:weft, "Pedal", study.setup.pedaling),
+  )
+  section(edit page, "COLORS", stripes(:warp, study.draft.warp) + stripes(:weft, study.draft.weft))
+  section(edit page, "FLOATS longer than {study.draft.limits.longest_float}", float_list(study))
+  page
+}
+
+fn section(edit page: List<Text>, title: Str, body: [Text]) {
+  page.push("")
+  page.push(title)
+  page.extend(body)
+}
+
+fn overview(study: Study) -> List<Text> {
+  setup = study.setup
+  limits = study.draft.limits
+  shafts = setup.shafts.with_noun("shaft", "shafts")
+  pedals = setup.pedals().with_noun("pedal", "pedals")
+  var page: List<Text> = [
+    "One repeat is {study.draft.grid.dimensions()}, on {shafts} and {pedals}.",
+  ]
+  if setup.shafts > limits.shafts { page.push("Too many shafts: the loom has {limits.shafts}.") }
+  if setup.pedals() > limits.pedals { page.push("Too many pedals: the loom has {limits.pedals}.") }
+  page
+}
+
+// Pairs of lines, in which each thread's number stands above that of its shaft or pedal.
+fn blocks(axis: Axis, part_title: Str, parts: [Size]) -> List<Text> {
+  width = "{parts.size}".size + 2
+  var page = List<Text>()
+  for first in 0..parts.size by block_size {
+    var upper = axis.thread_title.pad_end(part_title.size), lower = "{part_title}"
+    for thread in first..min(first + block_size, parts.size) {
+      upper.add("{thread + 1}".pad_start(width))
+      lower.add("{parts[thread] + 1}".pad_start(width))
+    }
+
+    if first > 0 { page.push("") }
+    page.push(upper)
+    page.push(lower)
+  }
+
+  page
+}
+
+fn tie_up(pedals: [List<Bool>]) -> List<Text> {
+  var page = List<Text>()
+  for pedal, ties in pedals {
+    var shafts = List<Text>()
+    for shaft, is_tied in ties {
+      if is_tied { shafts.push("{shaft + 1}") }
+    }
+
+    raised = match shafts {
+      [] => "no shafts"
+      [only] => "shaft {only}"
+      else => "shafts {shafts.join(", ")}"
+    }
+
+    page.push("Pedal {pedal + 1} raises {raised}")
+  }
+
+  page
+}
+
+fn stripes(axis: Axis, dyes: [Dye]) -> List<Text> {
+  var page = List<Text>(), first = 0
+  for last, dye in dyes {
+    if dyes.get(last + 1) == dye { continue }
+    threads = if first == last {
+      "{axis.thread_title} {last + 1}"
+    } else {
+      "{axis.thread_title}s {first + 1}-{last + 1}"
+    }
+
+    page.push("{threads}: {dye.name}")
+    first = last + 1
+  }
+
+  page
+}
+
+fn float_list(study: Study) -> List<Text> {
+  var page = List<Text>()
+  for axis in Axis.all {
+    for thread, floats in study.floats.along(axis) {
+      for float in floats {
+        start = if float.is_endless {
+          ""
+        } else {
+          ", from {axis.other().thread_name} {float.start + 1}"
+        }
+
+        page.push("{float.describe(study.draft.grid, axis, thread)}{start}")
+      }
+    }
+  }
+
+  if page.is_empty() { ["None"] } else { page }
+}
