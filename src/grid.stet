@@ -64,6 +64,13 @@ pub fn Grid.set(edit self, cell: Cell, is_over: Bool) {
   @columns[cell.end].edit_value(column => column[cell.pick] = is_over)
 }
 
+// Returns the grid with every end that's like `source` made like `model`.
+pub fn Grid.replace_column(self, source: Size, model: Size) -> Grid {
+  columns =
+    @columns.map(column => if column == @columns[source] { @columns[model] } else { column })
+  Grid { columns, picks: @picks }
+}
+
 // The ends together are the warp, and the picks are the weft.
 pub table Axis | thread_name: Str | thread_title: Str {
   warp         | "end"            | "End"

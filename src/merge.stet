@@ -1,0 +1,110 @@
+// Frees a shaft, by making its ends the same as those of another shaft that are nearly so already.
+import ./grid { Cell, Grid, Thread }
+
+// Every end that's like `source` becomes like `model`, which changes `cost` cells.
+pub data Merge { source: Size, model: Size, cost: Int }
+
+// The ends that have one column, and so share a shaft.
+data Shaft { first_end: Size, ends: Int }
+
+fn shafts_of(grid: Grid) -> List<Shaft> {
+  var shafts = Map<Thread, Shaft>()
+  for end, column in grid.columns {
+    shafts.get_or_insert(column, Shaft { first_end: end, ends: 0 }).ends += 1
+  }
+
+  shafts.values()
+}
+
+fn distance(a: [Bool], b: [Bool]) -> Int {
+  require a.size == b.size
+
+  var count = 0
+  for at in 0..a.size {
+    count += if a[at] != b[at] { 1 } else { 0 }
+  }
+
+  count
+}
+
+// Suggests merging each shaft into those that are most like it. The fewest changes come first.
+pub fn suggest(grid: Grid) -> List<Merge> {
+  shafts = shafts_of(grid)
+  var merges = List<Merge>()
+  for shaft in shafts {
+    source = shaft.first_end
+    choices = shafts.filter(other => other.first_end != source).map(other => {
+      model = other.first_end
+      Merge {
+        source,
+        model,
+        cost: shaft.ends * distance(grid.columns[source].value, grid.columns[model].value),
+      }
+    })
+
+    best = choices.min_by(choice => choice.cost) else continue
+    merges.append(choices.filter(choice => choice.cost == best.cost))
+  }
+
+  merges.sort_by_int(merge => merge.cost)
+  merges
+}
+
+// The drawing after a merge, and the cells to show the weaver before she agrees to it.
+pub data Proposal { merged: Grid, changes: Set<Cell> }
+
+pub fn Merge.propose(self, grid: Grid) -> Proposal {
+  require @source < grid.ends() and @model < grid.ends()
+  require grid.columns[@source] != grid.columns[@model]
+
+  claim result.merged.ends() == grid.ends() and result.merged.picks == grid.picks
+
+  // **No surprises.** A cell is shown just if the merge changes it.
+  claim lists_the_differences(result.changes, grid, result.merged)
+
+  // **A shaft is freed.** The source's column is gone, and no new column has come.
+  claim not result.merged.columns.has(grid.columns[@source])
+  claim every column in result.merged.columns { grid.columns.has(column) }
+
+  // **The other shafts are left alone.**
+  claim every end, column in grid.columns {
+    column == grid.columns[@source] or result.merged.columns[end] == column
+  }
+
+  merged = grid.replace_column(@source, @model)
+  Proposal { changes: differences(grid, merged), merged }
+}
+
+spec fn differs_at(before: Grid, after: Grid, cell: Cell) -> Bool {
+  before.has(cell)
+    and after.has(cell)
+    and before.is_over(cell.end, cell.pick) != after.is_over(cell.end, cell.pick)
+}
+
+spec fn lists_the_differences(cells: Set<Cell>, before: Grid, after: Grid) -> Bool {
+  every cell: Cell { cells.has(cell) == differs_at(before, after, cell) }
+}
+
+fn differences(before: Grid, after: Grid) -> Set<Cell> {
+  require before.ends() == after.ends() and before.picks == after.picks
+  claim lists_the_differences(result, before, after)
+
+  var cells = Set<Cell>()
+  for end in 0..before.ends() {
+    invariant every cell: Cell {
+      cells.has(cell) == (cell.end < end and differs_at(before, after, cell))
+    }
+
+    for pick in 0..before.picks {
+      invariant every cell: Cell {
+        cells.has(cell)
+          == ((cell.end < end or (cell.end == end and cell.pick < pick))
+            and differs_at(before, after, cell))
+      }
+
+      if before.is_over(end, pick) != after.is_over(end, pick) { cells.add(Cell { end, pick }) }
+    }
+  }
+
+  cells
+}
