@@ -2,9 +2,15 @@
 import ./draft { Count, Draft, Study }
 import ./dye { Dye }
 import ./grid { Axis, Cell, Grid }
+import ./review { Review }
 
 // What the weaver is doing, which decides what the screen shows and what the keys mean.
-pub type Mode = painting | dyeing(Axis) | viewing_cloth | reading(Frozen<List<Text>>)
+pub type Mode =
+  | painting
+  | dyeing(Axis)
+  | merging(Frozen<Review>)
+  | viewing_cloth
+  | reading(Frozen<List<Text>>)
 
 type Versions = Frozen<List<Frozen<Draft>>>
 
@@ -122,4 +128,21 @@ pub fn App.dye(edit self, axis: Axis, dye: Dye) {
 pub fn App.repeat_dyes(edit self, axis: Axis) {
   count = Count.of(@cursor.thread(axis)) else return
   @change((edit draft) => draft.repeat_dyes(axis, count))
+}
+
+// With one shaft there's nothing to merge, so this goes back to painting.
+pub fn App.suggest_merges(edit self) {
+  if Review.start(@draft()) is some(review) { @look_at(review) } else { @mode = :painting }
+}
+
+// The cursor goes to a changed cell, to bring that part of a large drawing into sight.
+pub fn App.look_at(edit self, take review: Review) {
+  @visit_next(review.changes.keys())
+  @mode = :merging(Frozen.of(review))
+}
+
+// The suggestions keep coming until the drawing fits the loom.
+pub fn App.accept_merge(edit self, review: Review) {
+  @change((edit draft) => draft = review.outcome.draft)
+  if @study.setup.shafts > @draft().limits.shafts { @suggest_merges() } else { @mode = :painting }
 }

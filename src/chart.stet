@@ -1,8 +1,10 @@
 // Draws a draft as weavers lay it out: the drawing, with its threading below, its pedaling to the
 // right, and the tie-up in the corner between those two.
 import extra/tui { Frame, Style }
+import ./app { Mode }
 import ./draft { Draft, Study }
 import ./grid { Cell }
+import ./review { Review }
 
 // Two columns of a terminal make a cell that's about square.
 const cell_width = 2
@@ -10,7 +12,7 @@ const cell_width = 2
 const faint = Style { dim: true }
 
 // The threads from `first` up to, but not including, `stop`.
-pub data Window { first: Int, stop: Int }
+data Window { first: Int, stop: Int }
 
 // Shows as many threads as there's room for, and keeps the cursor near the middle of them.
 fn Window.around(cursor: Size, total: Size, room: Int) -> Window {
@@ -19,18 +21,20 @@ fn Window.around(cursor: Size, total: Size, room: Int) -> Window {
   Window { first, stop: first + shown }
 }
 
+fn Window.has(self, thread: Size) -> Bool { @first <= thread < @stop }
+
 // Where things go on a canvas. The threading and the pedaling are plotted if there's room for that
 // beside the whole drawing, and are otherwise written as numbers.
-pub type Layout {
-  pub readonly ends: Window,
-  pub readonly picks: Window,
+type Layout {
+  ends: Window,
+  picks: Window,
   cursor: Cell,
   margin: Int,
   plots_threading: Bool,
   plots_pedaling: Bool,
 }
 
-pub fn Layout.new(study: Study, cursor: Cell, columns: Size, rows: Size) -> Layout {
+fn Layout.new(study: Study, cursor: Cell, columns: Size, rows: Size) -> Layout {
   grid = study.draft.grid
   setup = study.setup
   margin = digits(max(grid.picks, setup.shafts)) + 2
@@ -58,13 +62,23 @@ fn Layout.pedal_column(self, pedal: Int) -> Int { @column_of(@ends.stop) + 1 + p
 
 fn Layout.shaft_row(self, shaft: Int) -> Int { @row_of(@picks.stop) + 1 + shaft }
 
-pub fn draw(edit frame: Frame, study: Study, layout: Layout) {
+pub fn draw(edit frame: Frame, study: Study, cursor: Cell, mode: Mode) {
+  layout = Layout.new(study, cursor, frame.columns, frame.rows)
   draw_rulers(edit frame, layout)
   draw_dyes(edit frame, study.draft, layout)
-  draw_crossings(edit frame, study, layout)
+  draw_crossings(edit frame, study, mode, layout)
   draw_threading(edit frame, study, layout)
   draw_pedaling(edit frame, study, layout)
   if layout.plots_threading and layout.plots_pedaling { draw_tie_up(edit frame, study, layout) }
+  if mode is :merging(review) { warn_of_hidden_changes(edit frame, review.changes, layout) }
+}
+
+// This goes in the gap below the drawing.
+fn warn_of_hidden_changes(edit frame: Frame, changes: Set<Cell>, layout: Layout) {
+  hidden = changes.count(cell => not (layout.ends.has(cell.end) and layout.picks.has(cell.pick)))
+  if hidden == 0 { return }
+  text = "{hidden.with_noun("more change is", "more changes are")} out of sight. Press n."
+  frame.put(0, layout.row_of(layout.picks.stop), text, Style { color: :yellow, bold: true })
 }
 
 fn draw_rulers(edit frame: Frame, layout: Layout) {
@@ -87,11 +101,11 @@ fn draw_dyes(edit frame: Frame, draft: Draft, layout: Layout) {
   }
 }
 
-fn draw_crossings(edit frame: Frame, study: Study, layout: Layout) {
+fn draw_crossings(edit frame: Frame, study: Study, mode: Mode, layout: Layout) {
   for pick in layout.picks.first..layout.picks.stop {
     for end in layout.ends.first..layout.ends.stop {
       cell = Cell { end, pick }
-      var look = usual_look(study, cell)
+      var look = look_of(study, mode, cell)
       if cell == layout.cursor { look = look.with_cursor() }
       (text, style) = look.glyph()
       frame.put(layout.column_of(end), layout.row_of(pick), text, style)
@@ -101,6 +115,28 @@ fn draw_crossings(edit frame: Frame, study: Study, layout: Layout) {
 
 // How a crossing is shown. Whatever a color says, a sign says too, for terminals that have none.
 data Look { is_over: Bool, sign: Text? = none, color: tui.Color = :usual }
+
+fn look_of(study: Study, mode: Mode, cell: Cell) -> Look {
+  match mode {
+    :merging(review) => merge_look(study, review.value, cell)
+    :painting | :dyeing(_) | :viewing_cloth | :reading(_) => usual_look(study, cell)
+  }
+}
+
+// The two shafts are tinted, and only the cells that would change have a sign.
+fn merge_look(study: Study, review: Review, cell: Cell) -> Look {
+  is_over = study.draft.grid.is_over(cell.end, cell.pick)
+  threading = study.setup.threading
+  if review.changes.has(cell) {
+    Look { is_over, sign: if is_over { "--" } else { "++" }, color: :yellow }
+  } else if threading[cell.end] == threading[review.current().source] {
+    Look { is_over, color: :yellow }
+  } else if threading[cell.end] == threading[review.current().model] {
+    Look { is_over, color: :cyan }
+  } else {
+    Look { is_over }
+  }
+}
 
 // A long float is struck through in the direction that its thread runs.
 fn usual_look(study: Study, cell: Cell) -> Look {

@@ -53,6 +53,12 @@ pub fn Draft.starter() -> Draft {
 
 pub fn Draft.paint(edit self, cell: Cell, is_over: Bool) { @grid.set(cell, is_over) }
 
+pub fn Draft.redraw(edit self, take grid: Grid) {
+  require grid.ends() == @grid.ends() and grid.picks == @grid.picks
+
+  @grid = grid
+}
+
 fn Draft.dyes(self, axis: Axis) -> edit List<Dye> {
   match axis {
     :warp => @warp

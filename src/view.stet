@@ -2,12 +2,13 @@
 import extra/term_ui as ui
 import extra/tui { Run, Style }
 import ./app { App }
-import ./chart { Layout }
+import ./chart
 import ./cloth
-import ./draft { Limit, Study }
+import ./draft { Draft, Limit, Study }
 import ./dye { Dye }
 import ./floats { Float }
 import ./grid { Axis }
+import ./review { Review }
 import ./sheet
 
 const alarm = Style { color: :red, bold: true }
@@ -26,9 +27,11 @@ table Direction | arrow: tui.Key | letter: Char | capital: Char | leap_key: tui.
 // This runs again after every key or timer, so the state only changes inside a handler.
 pub fn show(edit app: App) {
   summary(app.study.value)
-  match app.mode {
+  mode = copy app.mode
+  match mode {
     :painting => painting(edit app)
     :dyeing(axis) => dyeing(edit app, axis)
+    :merging(review) => merging(edit app, review.value)
     :viewing_cloth => ui.canvas((edit frame) => cloth.draw(edit frame, app.draft()))
     :reading(page) => ui.scroll_list("sheet", page.value.size, at => ui.text(page.value[at]))
   }
@@ -41,12 +44,16 @@ pub fn show(edit app: App) {
 pub fn warning(text: Str) { ui.label(text, style: alarm) }
 
 fn painting(edit app: App) {
-  workbench(app)
+  workbench(app, app.draft())
   ui.label(cursor_report(app))
   movement_keys(edit app)
   painting_keys(edit app)
   loom_keys(edit app)
   undo_keys(edit app)
+  if app.study.setup.shafts > 1 and ui.is_pressed(:char('m'), help: "merge") {
+    app.suggest_merges()
+  }
+
   if ui.is_pressed(:char('c'), help: "color") { app.mode = :dyeing(:warp) }
   if ui.is_pressed(:char('w'), help: "cloth") { app.mode = :viewing_cloth }
   if ui.is_pressed(:char('i'), help: "instructions") {
@@ -54,8 +61,36 @@ fn painting(edit app: App) {
   }
 }
 
+fn merging(edit app: App, review: Review) {
+  workbench(app, review.outcome.draft)
+  ui.label(merge_title(app.study.value, review), style: Style { bold: true })
+  ui.label(merge_effects(app.study.value, review))
+  movement_keys(edit app)
+  if ui.is_pressed(:enter, help: "merge") { app.accept_merge(review) }
+  if ui.is_pressed(:tab, help: "next suggestion") { app.look_at(review.step(app.draft(), 1)) }
+  if ui.is_pressed(:tab, mods: :shift) { app.look_at(review.step(app.draft(), -1)) }
+  if ui.is_pressed(:char('n'), help: "next changed cell") { app.visit_next(review.changes.keys()) }
+}
+
+fn merge_title(study: Study, review: Review) -> Text {
+  merge = review.current()
+  threading = study.setup.threading
+  twins = threading.count(shaft => shaft == threading[merge.source]) - 1
+  others = if twins == 0 { "" } else { " and {twins} more on its shaft" }
+  "Suggestion {review.at + 1} of {review.merges.size}: "
+    + "make end {merge.source + 1}{others} like end {merge.model + 1}."
+}
+
+fn merge_effects(before: Study, review: Review) -> Text {
+  after = review.outcome
+  "{review.changes.size.with_noun("change", "changes")} (+ rises, - sinks)."
+    + " Shafts {before.setup.shafts} → {after.setup.shafts},"
+    + " pedals {before.setup.pedals()} → {after.setup.pedals()},"
+    + " floats {before.floats.count()} → {after.floats.count()}."
+}
+
 fn dyeing(edit app: App, axis: Axis) {
-  workbench(app)
+  workbench(app, app.draft())
   palette(app, axis)
   movement_keys(edit app)
   undo_keys(edit app)
@@ -102,16 +137,15 @@ fn reading(text: Str, is_trouble: Bool) -> Run {
   if is_trouble { Run { text: "  {text}!", style: alarm } } else { Run { text: "  {text} " } }
 }
 
-// The chart, with the cloth beside it.
-fn workbench(app: App) {
-  study = app.study.value
+// The chart, with the cloth of `woven` beside it.
+fn workbench(app: App, woven: Draft) {
   ui.row(gap: 2, () => {
-    ui.canvas(width: :weighted(3), (edit frame) => {
-      layout = Layout.new(study, app.cursor, frame.columns, frame.rows)
-      chart.draw(edit frame, study, layout)
-    })
+    ui.canvas(
+      width: :weighted(3),
+      (edit frame) => chart.draw(edit frame, app.study.value, app.cursor, app.mode),
+    )
 
-    ui.canvas((edit frame) => cloth.draw(edit frame, study.draft))
+    ui.canvas((edit frame) => cloth.draw(edit frame, woven))
   })
 }
 

@@ -1,7 +1,7 @@
 // A Session runs the view with no terminal.
 import ./draft { Draft }
 import ./grid { Grid }
-import ./samples { Sketch, drawn }
+import ./samples { Side, Sketch, drawn }
 
 data Outcome { app: App, frame: tui.Frame }
 
@@ -117,4 +117,43 @@ test "i shows the instructions, until Esc" {
   expect after(diagonal(5), "i").shows("Shaft  1  2  3  4  5")
   expect after(diagonal(5), "i").shows("Too many shafts: the loom has 4.")
   expect not after(diagonal(5), "i\x1b").shows("THREADING")
+}
+
+test "a merge is previewed, and made only by Enter" {
+  grid = drawn("#.#.#. .#.#.# #.#... .#.###")
+  preview = after(grid, "m")
+  expect preview.shows("make end 5 like end 1.") and preview.shows("2 changes")
+  expect preview.shows("3 ▌██· ██· [+·") and preview.shows("4 ▌· ██· ██--██")
+  expect after(grid, "m\t").shows("make end 5 like end 2.")
+  expect after(grid, "m\t\x1b[Z").shows("make end 5 like end 1.")
+  expect after(grid, "m\x1b").app.grid() == grid
+  expect after(grid, "m\r").app.grid() == drawn("#.#.#. .#.#.# #.#.#. .#.#.#")
+}
+
+test "suggestions keep coming until the drawing fits the loom" {
+  expect after(diagonal(6), "m\r").app.mode is :merging(_)
+  expect after(diagonal(6), "m\r\r\r\r").shows("Shafts: 4 of 4")
+}
+
+test "the cells marked on the screen are those that Enter changes" (sketch: Sketch, tabs: Side) {
+  grid = sketch.grid()
+  keys = "m" + "\t".repeat(tabs - 1)
+  screen = after(grid, keys).frame.text()
+  merged = after(grid, keys + "\r").app
+  rows = screen.lines().filter_map(line => line.cut_text("▌").1)
+  expect rows.size == grid.picks
+  for pick, row in rows {
+    for end in 0..grid.ends() {
+      (was_over, is_over) = (grid.is_over(end, pick), merged.grid().is_over(end, pick))
+      sign = row.char_list()[2 * end + 1]
+      expect (sign == '+') == (is_over and not was_over)
+      expect (sign == '-') == (was_over and not is_over)
+    }
+  }
+}
+
+test "a change that's off the screen is counted, and n goes to it" {
+  grid = Grid.new(2, 100, (end, pick) => end == 0 and pick is 1 | 90)
+  expect after(grid, "m").shows("2 ▌[-") and after(grid, "m").shows("1 more change is out of sight")
+  expect after(grid, "mn").shows("91 ▌[-")
 }

@@ -1,0 +1,30 @@
+// The suggested merges for a draft, and what would come of the one that the weaver is looking at.
+import ./draft { Draft, Study }
+import ./grid { Cell }
+import ./merge { Merge }
+
+pub type Review {
+  pub readonly merges: List<Merge>,
+  pub readonly at: Size,
+  pub readonly changes: Set<Cell>,
+  pub readonly outcome: Study,
+}
+
+// Returns none if there's only one shaft.
+pub fn Review.start(draft: Draft) -> Review? {
+  merges = merge.suggest(draft.grid)
+  if merges.is_empty() { none } else { Review.of(draft, merges, 0) }
+}
+
+fn Review.of(draft: Draft, take merges: List<Merge>, at: Size) -> Review {
+  proposal = merges[at].propose(draft.grid)
+  var merged = copy draft
+  merged.redraw(proposal.merged)
+  Review { merges, at, changes: proposal.changes, outcome: Study.new(merged) }
+}
+
+pub fn Review.step(self, draft: Draft, by: Int) -> Review {
+  Review.of(draft, @merges, (@at + by).floor_mod(@merges.size))
+}
+
+pub fn Review.current(self) -> Merge { @merges[@at] }
