@@ -1,0 +1,66 @@
+import ./samples { Sketch, drawn }
+import ./setup { Setup }
+
+const corner = Cell { end: 0, pick: 0 }
+
+fn blank(ends: Size, picks: Size) -> Grid { Grid.new(ends, picks, (_, _) => false) }
+
+test "the presets take the shafts that weavers know them by" {
+  expect Preset.all.map(preset => Setup.new(preset.motif()).shafts) == [2, 4, 4, 2, 4, 5, 4, 1]
+}
+
+test "a stamp paints its overs and its unders, and carries on over the edges" {
+  stamp = Stamp { motif: drawn("#. ..") }
+  expect stamp.pressed_on(drawn(".## ### ###"), corner) == drawn("#.# ..# ###")
+  expect stamp.pressed_on(drawn("### ### ##."), Cell { end: 2, pick: 2 }) == drawn(".#. ### .##")
+}
+
+test "repeats spread both ways from the cursor" {
+  stamp = Stamp { motif: drawn("#.."), repeat: :sideways }
+  expect stamp.pressed_on(blank(7, 2), Cell { end: 4, pick: 1 }) == drawn("....... .#..#..")
+  expect stamp.leaves_seam(blank(7, 2), :warp) and not stamp.leaves_seam(blank(6, 2), :warp)
+}
+
+test "a mirrored diagonal makes a diamond" {
+  stamp = Stamp { motif: drawn("..# .#. #.."), mirror: :both }
+  expect stamp.pressed_on(blank(6, 5), corner) == drawn("..#... .#.#.. #...#. .#.#.. ..#...")
+}
+
+test "a mirrored twill repeats as a point twill" {
+  stamp = Stamp { motif: Preset.twill.motif(), mirror: :sideways, repeat: :both }
+  expect Setup.new(stamp.pressed_on(blank(12, 4), corner)).threading
+    == [0, 1, 2, 3, 2, 1, 0, 1, 2, 3, 2, 1]
+}
+
+test "a single cell can be mirrored and repeated" {
+  stamp = Stamp { motif: drawn("#"), mirror: :both, repeat: :lengthways }
+  expect stamp.pressed_on(blank(2, 2), corner) == drawn("#. #.")
+}
+
+test "a stamp is flipped and inverted" {
+  var stamp = Stamp { motif: drawn("#.. ...") }
+  stamp.flip(:warp)
+  expect stamp.motif == drawn("..# ...")
+  stamp.flip(:weft)
+  expect stamp.motif == drawn("... ..#")
+  stamp.invert()
+  expect stamp.motif == drawn("### ##.")
+}
+
+test "a block stamped back where it was covers just itself, and changes nothing" (
+  sketch: Sketch,
+  corners: [(u8, u8); 2],
+) {
+  grid = sketch.grid()
+  cells = corners.map(((end, pick)) => Cell { end: end % grid.ends(), pick: pick % grid.picks })
+  block = Block { from: cells[0], to: cells[1] }
+  origin = Cell { end: block.first(:warp), pick: block.first(:weft) }
+  stamp = Stamp { motif: block.copy_from(grid) }
+  expect stamp.pressed_on(grid, origin) == grid
+  for end in 0..grid.ends() {
+    for pick in 0..grid.picks {
+      cell = Cell { end, pick }
+      expect block.has(cell) == (stamp.paint_at(grid, origin, cell) is not none)
+    }
+  }
+}
