@@ -3,14 +3,19 @@ import ./draft { Count, Draft, Study }
 import ./dye { Dye }
 import ./grid { Axis, Cell, Grid }
 import ./review { Review }
+import ./stamp { Block, Preset, Stamp }
 
 // What the weaver is doing, which decides what the screen shows and what the keys mean.
 pub type Mode =
   | painting
+  | selecting(anchor: Cell)
+  | stamping
   | dyeing(Axis)
   | merging(Frozen<Review>)
   | viewing_cloth
   | reading(Frozen<List<Text>>)
+
+data Motif { title: Text, grid: Grid }
 
 type Versions = Frozen<List<Frozen<Draft>>>
 
@@ -19,11 +24,17 @@ pub type App {
   pub readonly study: Frozen<Study>,
   pub readonly cursor: Cell = Cell { end: 0, pick: 0 },
   pub mode: Mode = :painting,
+  pub stamp: Stamp,
+  motifs: List<Motif>,  // the presets, and then the blocks that she has picked up
+  chosen_motif: Size = 0,
   earlier: Versions = Frozen.of([]),
   undone: Versions = Frozen.of([]),
 }
 
-pub fn App.new(draft: Draft) -> App { App { study: Frozen.of(Study.new(draft)) } }
+pub fn App.new(draft: Draft) -> App {
+  motifs = Preset.all.map(preset => Motif { title: preset.title, grid: preset.motif() })
+  App { study: Frozen.of(Study.new(draft)), stamp: Stamp { motif: motifs[0].grid }, motifs }
+}
 
 pub fn App.draft(self) -> read Draft { @study.draft }
 
@@ -145,4 +156,43 @@ pub fn App.look_at(edit self, take review: Review) {
 pub fn App.accept_merge(edit self, review: Review) {
   @change((edit draft) => draft = review.outcome.draft)
   if @study.setup.shafts > @draft().limits.shafts { @suggest_merges() } else { @mode = :painting }
+}
+
+// Goes on through the motifs, or back. The stamp keeps its way of mirroring and repeating.
+pub fn App.choose_motif(edit self, step: Int) {
+  @chosen_motif = (@chosen_motif + step).floor_mod(@motifs.size)
+  @stamp.motif = @motifs[@chosen_motif].grid
+}
+
+pub fn App.motif_title(self) -> Str { @motifs[@chosen_motif].title }
+
+// Makes a stamp of the block between the anchor and the cursor, and holds it over that block.
+pub fn App.pick_up(edit self, anchor: Cell) {
+  block = Block { from: anchor, to: @cursor }
+  @stamp = Stamp { motif: block.copy_from(@grid()) }
+  @chosen_motif = @motifs.size
+  @motifs.push(Motif { title: "your own", grid: @stamp.motif })
+  @cursor = block.corner()
+  @mode = :stamping
+}
+
+pub fn App.press_stamp(edit self) {
+  stamped = @stamp.pressed_on(@grid(), @cursor)
+  @change((edit draft) => draft.redraw(stamped))
+}
+
+// Makes room for one more repeat of the stamp, at the right or the bottom.
+pub fn App.grow_by_stamp(edit self, axis: Axis) {
+  count = @stamp.period(axis)
+  @change((edit draft) => draft.extend(axis, count))
+}
+
+// Whether the end would be on top here, after the stamp or the merge that's being previewed.
+pub fn App.would_be_over(self, cell: Cell) -> Bool {
+  if @mode is :merging(review) {
+    return review.outcome.draft.grid.is_over(cell.end, cell.pick)
+  }
+
+  if @mode is :stamping and @stamp.paint_at(@grid(), @cursor, cell) is some(paint) { return paint }
+  @grid().is_over(cell.end, cell.pick)
 }

@@ -1,10 +1,11 @@
 // Draws a draft as weavers lay it out: the drawing, with its threading below, its pedaling to the
 // right, and the tie-up in the corner between those two.
 import extra/tui { Frame, Style }
-import ./app { Mode }
+import ./app { App }
 import ./draft { Draft, Study }
 import ./grid { Cell }
 import ./review { Review }
+import ./stamp { Block }
 
 // Two columns of a terminal make a cell that's about square.
 const cell_width = 2
@@ -62,15 +63,16 @@ fn Layout.pedal_column(self, pedal: Int) -> Int { @column_of(@ends.stop) + 1 + p
 
 fn Layout.shaft_row(self, shaft: Int) -> Int { @row_of(@picks.stop) + 1 + shaft }
 
-pub fn draw(edit frame: Frame, study: Study, cursor: Cell, mode: Mode) {
-  layout = Layout.new(study, cursor, frame.columns, frame.rows)
+pub fn draw(edit frame: Frame, app: App) {
+  study = app.study.value
+  layout = Layout.new(study, app.cursor, frame.columns, frame.rows)
   draw_rulers(edit frame, layout)
   draw_dyes(edit frame, study.draft, layout)
-  draw_crossings(edit frame, study, mode, layout)
+  draw_crossings(edit frame, app, layout)
   draw_threading(edit frame, study, layout)
   draw_pedaling(edit frame, study, layout)
   if layout.plots_threading and layout.plots_pedaling { draw_tie_up(edit frame, study, layout) }
-  if mode is :merging(review) { warn_of_hidden_changes(edit frame, review.changes, layout) }
+  if app.mode is :merging(review) { warn_of_hidden_changes(edit frame, review.changes, layout) }
 }
 
 // This goes in the gap below the drawing.
@@ -101,11 +103,11 @@ fn draw_dyes(edit frame: Frame, draft: Draft, layout: Layout) {
   }
 }
 
-fn draw_crossings(edit frame: Frame, study: Study, mode: Mode, layout: Layout) {
+fn draw_crossings(edit frame: Frame, app: App, layout: Layout) {
   for pick in layout.picks.first..layout.picks.stop {
     for end in layout.ends.first..layout.ends.stop {
       cell = Cell { end, pick }
-      var look = look_of(study, mode, cell)
+      var look = look_of(app, cell)
       if cell == layout.cursor { look = look.with_cursor() }
       (text, style) = look.glyph()
       frame.put(layout.column_of(end), layout.row_of(pick), text, style)
@@ -116,10 +118,18 @@ fn draw_crossings(edit frame: Frame, study: Study, mode: Mode, layout: Layout) {
 // How a crossing is shown. Whatever a color says, a sign says too, for terminals that have none.
 data Look { is_over: Bool, sign: Text? = none, color: tui.Color = :usual }
 
-fn look_of(study: Study, mode: Mode, cell: Cell) -> Look {
-  match mode {
-    :merging(review) => merge_look(study, review.value, cell)
-    :painting | :dyeing(_) | :viewing_cloth | :reading(_) => usual_look(study, cell)
+fn look_of(app: App, cell: Cell) -> Look {
+  is_tinted = match app.mode {
+    :merging(review) => return merge_look(app.study.value, review.value, cell)
+    :selecting(anchor) => Block { from: anchor, to: app.cursor }.has(cell)
+    :stamping => app.stamp.paint_at(app.grid(), app.cursor, cell) is not none
+    :painting | :dyeing(_) | :viewing_cloth | :reading(_) => false
+  }
+
+  if is_tinted {
+    Look { is_over: app.would_be_over(cell), sign: "::", color: :cyan }
+  } else {
+    usual_look(app.study.value, cell)
   }
 }
 

@@ -78,6 +78,15 @@ pub fn Draft.remove(edit self, axis: Axis, at: Size) {
   @grid.remove(axis, at)
 }
 
+// Adds threads after the last, which start the drawing and its colors over again.
+pub fn Draft.extend(edit self, axis: Axis, count: Size) {
+  (ends, picks) = (@grid.ends(), @grid.picks)
+  edit dyes = @dyes(axis)
+  for at in 0..count { dyes.push(dyes[at]) }
+  grid = @grid
+  @grid = Grid.new(@warp.size, @weft.size, (end, pick) => grid.is_over(end % ends, pick % picks))
+}
+
 pub fn Draft.dye_of(self, axis: Axis, at: Size) -> Dye { @dyes(axis)[at] }
 
 pub fn Draft.dye(edit self, axis: Axis, at: Size, dye: Dye) { @dyes(axis)[at] = dye }

@@ -23,6 +23,8 @@ fn Block.first(self, axis: Axis) -> Size { min(@from.thread(axis), @to.thread(ax
 
 fn Block.threads(self, axis: Axis) -> Size { (@from.thread(axis) - @to.thread(axis)).abs() + 1 }
 
+pub fn Block.corner(self) -> Cell { Cell { end: @first(:warp), pick: @first(:weft) } }
+
 pub fn Block.has(self, cell: Cell) -> Bool {
   Axis.all.all(axis => 0 <= cell.thread(axis) - @first(axis) < @threads(axis))
 }

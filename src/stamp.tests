@@ -54,7 +54,7 @@ test "a block stamped back where it was covers just itself, and changes nothing"
   grid = sketch.grid()
   cells = corners.map(((end, pick)) => Cell { end: end % grid.ends(), pick: pick % grid.picks })
   block = Block { from: cells[0], to: cells[1] }
-  origin = Cell { end: block.first(:warp), pick: block.first(:weft) }
+  origin = block.corner()
   stamp = Stamp { motif: block.copy_from(grid) }
   expect stamp.pressed_on(grid, origin) == grid
   for end in 0..grid.ends() {

@@ -4,10 +4,9 @@ import extra/tui { Run, Style }
 import ./app { App }
 import ./chart
 import ./cloth
-import ./draft { Draft, Limit, Study }
+import ./draft { Limit, Study }
 import ./dye { Dye }
-import ./floats { Float }
-import ./grid { Axis }
+import ./grid { Axis, Cell }
 import ./review { Review }
 import ./sheet
 
@@ -30,9 +29,11 @@ pub fn show(edit app: App) {
   mode = copy app.mode
   match mode {
     :painting => painting(edit app)
+    :selecting(anchor) => selecting(edit app, anchor)
+    :stamping => stamping(edit app)
     :dyeing(axis) => dyeing(edit app, axis)
     :merging(review) => merging(edit app, review.value)
-    :viewing_cloth => ui.canvas((edit frame) => cloth.draw(edit frame, app.draft()))
+    :viewing_cloth => cloth_preview(app)
     :reading(page) => ui.scroll_list("sheet", page.value.size, at => ui.text(page.value[at]))
   }
 
@@ -44,12 +45,14 @@ pub fn show(edit app: App) {
 pub fn warning(text: Str) { ui.label(text, style: alarm) }
 
 fn painting(edit app: App) {
-  workbench(app, app.draft())
+  workbench(app)
   ui.label(cursor_report(app))
   movement_keys(edit app)
   painting_keys(edit app)
   loom_keys(edit app)
   undo_keys(edit app)
+  if ui.is_pressed(:char('v')) { app.mode = :selecting(app.cursor) }
+  if ui.is_pressed(:char('s'), help: "stamp") { app.mode = :stamping }
   if app.study.setup.shafts > 1 and ui.is_pressed(:char('m'), help: "merge") {
     app.suggest_merges()
   }
@@ -61,8 +64,48 @@ fn painting(edit app: App) {
   }
 }
 
+fn selecting(edit app: App, anchor: Cell) {
+  workbench(app)
+  ui.label("Move to the opposite corner of the block.")
+  movement_keys(edit app)
+  if ui.is_pressed(:enter, help: "pick it up as a stamp") { app.pick_up(anchor) }
+}
+
+fn stamping(edit app: App) {
+  workbench(app)
+  stamp_report(app)
+  movement_keys(edit app)
+  undo_keys(edit app)
+  if ui.is_pressed(:char(' '), help: "stamp") or ui.is_pressed(:enter) { app.press_stamp() }
+  if ui.is_pressed(:tab, help: "motif") { app.choose_motif(1) }
+  if ui.is_pressed(:tab, mods: :shift) { app.choose_motif(-1) }
+  if ui.is_pressed(:char('m'), help: "mirror") { app.stamp.mirror = app.stamp.mirror.next() }
+  if ui.is_pressed(:char('r'), help: "repeat") { app.stamp.repeat = app.stamp.repeat.next() }
+  if ui.is_pressed(:char('x')) { app.stamp.flip(:warp) }
+  if ui.is_pressed(:char('y')) { app.stamp.flip(:weft) }
+  if ui.is_pressed(:char('o')) { app.stamp.invert() }
+  if ui.is_pressed(:char('e')) { app.grow_by_stamp(:warp) }
+  if ui.is_pressed(:char('p')) { app.grow_by_stamp(:weft) }
+}
+
+fn stamp_report(app: App) {
+  stamp = app.stamp
+  var runs: List<Run> = [
+    Run { text: app.motif_title(), style: Style { bold: true } },
+    Run { text: "  Mirror: {stamp.mirror.title}  Repeat: {stamp.repeat.title}" },
+  ]
+  if Axis.all.any(axis => stamp.leaves_seam(app.grid(), axis)) {
+    runs.push(Run {
+      text: "  {stamp.period(:warp)} × {stamp.period(:weft)} leaves a seam",
+      style: alarm,
+    })
+  }
+
+  ui.styled_text(runs, wraps: false)
+}
+
 fn merging(edit app: App, review: Review) {
-  workbench(app, review.outcome.draft)
+  workbench(app)
   ui.label(merge_title(app.study.value, review), style: Style { bold: true })
   ui.label(merge_effects(app.study.value, review))
   movement_keys(edit app)
@@ -90,7 +133,7 @@ fn merge_effects(before: Study, review: Review) -> Text {
 }
 
 fn dyeing(edit app: App, axis: Axis) {
-  workbench(app, app.draft())
+  workbench(app)
   palette(app, axis)
   movement_keys(edit app)
   undo_keys(edit app)
@@ -137,16 +180,16 @@ fn reading(text: Str, is_trouble: Bool) -> Run {
   if is_trouble { Run { text: "  {text}!", style: alarm } } else { Run { text: "  {text} " } }
 }
 
-// The chart, with the cloth of `woven` beside it.
-fn workbench(app: App, woven: Draft) {
+// The chart, with the cloth beside it.
+fn workbench(app: App) {
   ui.row(gap: 2, () => {
-    ui.canvas(
-      width: :weighted(3),
-      (edit frame) => chart.draw(edit frame, app.study.value, app.cursor, app.mode),
-    )
-
-    ui.canvas((edit frame) => cloth.draw(edit frame, woven))
+    ui.canvas(width: :weighted(3), (edit frame) => chart.draw(edit frame, app))
+    cloth_preview(app)
   })
+}
+
+fn cloth_preview(app: App) {
+  ui.canvas((edit frame) => cloth.draw(edit frame, app.draft(), cell => app.would_be_over(cell)))
 }
 
 fn cursor_report(app: App) -> Text {

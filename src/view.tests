@@ -157,3 +157,39 @@ test "a change that's off the screen is counted, and n goes to it" {
   expect after(grid, "m").shows("2 ▌[-") and after(grid, "m").shows("1 more change is out of sight")
   expect after(grid, "mn").shows("91 ▌[-")
 }
+
+test "a block is picked up, mirrored and repeated" {
+  grid = drawn("#....... .#...... ..#.....")
+  expect after(grid, "vlljj\rmr ").app.grid() == drawn("#...#... .#.#.#.# ..#...#.")
+  expect after(grid, "vlljj\rxllll ").app.grid() == drawn("#.....#. .#...#.. ..#.#...")
+  expect after(grid, "vlljj\rmr\x1b").app.grid() == grid
+}
+
+test "repeats that don't come out even are pointed out" {
+  expect after(diagonal(6), "s\tr").shows("4 × 4 leaves a seam")
+  expect not after(diagonal(6), "s\trm").shows("seam")
+}
+
+test "the drawing grows by a stamp at a time" {
+  draft = after(diagonal(3), "c345\x1bsep").app.draft()
+  expect draft.grid == drawn("#..#. .#..# ..#.. #..#. .#..#")
+  expect draft.warp == [:madder, :gold, :moss, :madder, :gold]
+}
+
+// Reads the drawing off the screen, where an end on top is a solid or a reversed cell.
+fn grid_on_screen(frame: tui.Frame, ends: Size) -> Grid {
+  rows = frame.runs().filter_map(runs => {
+    cells = runs.flat_map(run => run.text.char_list().map(char => (char, run.style.reverse)))
+    edge = try cells.find_where(cell => cell.0 == '▌')
+    cells[edge + 1..].map(((char, is_reversed)) => char == '█' or is_reversed)
+  })
+
+  Grid.new(ends, rows.size, (end, pick) => rows[pick][2 * end])
+}
+
+test "a stamp paints just what its preview showed" (sketch: Sketch, choices: [u8; 8]) {
+  options = "\tmrxyohjkl".char_list()
+  keys = "s" + choices.map(choice => "{options[choice % options.size]}").join("")
+  preview = grid_on_screen(after(sketch.grid(), keys).frame, sketch.ends)
+  expect after(sketch.grid(), keys + " ").app.grid() == preview
+}
