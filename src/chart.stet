@@ -72,7 +72,27 @@ pub fn draw(edit frame: Frame, app: App) {
   draw_threading(edit frame, study, layout)
   draw_pedaling(edit frame, study, layout)
   if layout.plots_threading and layout.plots_pedaling { draw_tie_up(edit frame, study, layout) }
-  if app.mode is :merging(review) { warn_of_hidden_changes(edit frame, review.changes, layout) }
+  if app.mode is :merging(review) {
+    warn_of_hidden_changes(edit frame, review.changes, layout)
+  } else {
+    mark_surplus(edit frame, study, layout)
+  }
+}
+
+// Points out the threads that the loom has no shaft or pedal for, in the gaps round the drawing.
+fn mark_surplus(edit frame: Frame, study: Study, layout: Layout) {
+  style = Style { color: :red, bold: true }
+  for end in layout.ends.first..layout.ends.stop {
+    if study.surplus_shafts.has(study.setup.threading[end]) {
+      frame.put(layout.column_of(end), layout.row_of(layout.picks.stop), "!", style)
+    }
+  }
+
+  for pick in layout.picks.first..layout.picks.stop {
+    if study.surplus_pedals.has(study.setup.pedaling[pick]) {
+      frame.put(layout.column_of(layout.ends.stop), layout.row_of(pick), "!", style)
+    }
+  }
 }
 
 // This goes in the gap below the drawing.
@@ -178,9 +198,9 @@ fn Look.glyph(self) -> (Text, Style) {
 }
 
 // The shaft or the pedal at the cursor stands out, and so do those that the loom doesn't have.
-fn part_style(number: Size, at_cursor: Size, available: Size) -> Style {
+fn part_style(number: Size, at_cursor: Size, surplus: Set<Size>) -> Style {
   Style {
-    color: if number == at_cursor { :green } else if number >= available { :red } else { :blue },
+    color: if number == at_cursor { :green } else if surplus.has(number) { :red } else { :blue },
   }
 }
 
@@ -192,7 +212,7 @@ fn draw_threading(edit frame: Frame, study: Study, layout: Layout) {
   setup = study.setup
   for end in layout.ends.first..layout.ends.stop {
     shaft = setup.threading[end]
-    style = part_style(shaft, setup.threading[layout.cursor.end], study.draft.limits.shafts)
+    style = part_style(shaft, setup.threading[layout.cursor.end], study.surplus_shafts)
     column = layout.column_of(end)
     if layout.plots_threading {
       for row in 0..setup.shafts {
@@ -216,7 +236,7 @@ fn draw_pedaling(edit frame: Frame, study: Study, layout: Layout) {
   setup = study.setup
   for pick in layout.picks.first..layout.picks.stop {
     pedal = setup.pedaling[pick]
-    style = part_style(pedal, setup.pedaling[layout.cursor.pick], study.draft.limits.pedals)
+    style = part_style(pedal, setup.pedaling[layout.cursor.pick], study.surplus_pedals)
     row = layout.row_of(pick)
     if layout.plots_pedaling {
       for column in 0..setup.pedals() {

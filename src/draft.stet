@@ -102,12 +102,17 @@ pub type Study {
   pub readonly draft: Draft,
   pub readonly setup: Setup,
   pub readonly floats: LongFloats,
+  pub readonly surplus_shafts: Set<Size>,
+  pub readonly surplus_pedals: Set<Size>,
 }
 
 pub fn Study.new(draft: Draft) -> Study {
+  loom = Setup.new(draft.grid)
   Study {
     draft,
-    setup: Setup.new(draft.grid),
     floats: LongFloats.new(draft.grid, draft.limits.longest_float),
+    surplus_shafts: setup.surplus(loom.threading, draft.limits.shafts),
+    surplus_pedals: setup.surplus(loom.pedaling, draft.limits.pedals),
+    setup: loom,
   }
 }

@@ -50,6 +50,15 @@ pub fn Setup.new(grid: Grid) -> Setup {
   }
 }
 
+// The shafts, or the pedals, that are left over once the loom's own have gone to those with the
+// most threads. `parts` has the shaft of each end, or the pedal of each pick.
+pub fn surplus(parts: [Size], available: Size) -> Set<Size> {
+  var threads = Map<Size, Int>()
+  for part in parts { threads.increment(part) }
+  busiest_first = threads.entry_list().sorted_by(entry => -entry.value)
+  Set.of(busiest_first.last_items(max(threads.size - available, 0)).map(entry => entry.key))
+}
+
 // Groups are numbered in the order that they first appear. A group's leader is its first thread.
 data Groups { group_of: List<Size>, leaders: List<Size> }
 

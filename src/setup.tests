@@ -24,3 +24,9 @@ test "there are as many shafts and pedals as distinct columns and rows" (sketch:
   expect setup.shafts == Set.of(grid.columns).size
   expect setup.pedals() == Set.of(grid.lines()).size
 }
+
+test "the shafts that the loom lacks are the least used, and the later ones in a tie" {
+  expect surplus([0, 1, 2, 1, 2], 2).keys() == [0]
+  expect surplus([0, 1, 2], 1).keys() == [1, 2]
+  expect surplus([0, 1], each(2, 3)).is_empty()
+}

@@ -39,7 +39,7 @@ test "the threading, pedaling and tie-up are plotted round the drawing" {
 
 test "a large drawing scrolls to the cursor, and its setup is written as numbers" {
   outcome = after(diagonal(100), "hk")
-  expect outcome.shows("[] 100") and outcome.shows("Shafts: 100 of 4!")
+  expect outcome.shows("[]!100") and outcome.shows("Shafts: 100 of 4!")
   expect outcome.shows("5 6 7 8 9 0")
 }
 
@@ -192,4 +192,10 @@ test "a stamp paints just what its preview showed" (sketch: Sketch, choices: [u8
   keys = "s" + choices.map(choice => "{options[choice % options.size]}").join("")
   preview = grid_on_screen(after(sketch.grid(), keys).frame, sketch.ends)
   expect after(sketch.grid(), keys + " ").app.grid() == preview
+}
+
+test "the end that needs one shaft too many is pointed out" {
+  twill = Draft.starter().grid
+  expect not after(twill, "").shows("!")
+  expect after(twill, "l ").frame.text().lines()[15].starts_with("      !    ")
 }
