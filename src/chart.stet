@@ -10,6 +10,9 @@ import ./stamp { Block }
 // Two columns of a terminal make a cell that's about square.
 const cell_width = 2
 
+// The warning about hidden changes needs this much room, however narrow the drawing is.
+const warning_width = 46
+
 const faint = Style { dim: true }
 
 // The threads from `first` up to, but not including, `stop`.
@@ -38,7 +41,7 @@ type Layout {
 fn Layout.new(study: Study, cursor: Cell, columns: Size, rows: Size) -> Layout {
   grid = study.draft.grid
   setup = study.setup
-  margin = digits(max(grid.picks, setup.shafts)) + 2
+  margin = margin_of(study)
   width = columns - margin - 1  // There's a gap before the pedaling,
   height = rows - 3             // and the ruler, the warp's colors and a gap take a row each.
   plots_threading = grid.picks + setup.shafts <= height
@@ -51,6 +54,16 @@ fn Layout.new(study: Study, cursor: Cell, columns: Size, rows: Size) -> Layout {
     plots_threading,
     plots_pedaling,
   }
+}
+
+// The margin holds the numbers of the picks and the shafts, a space, and the weft's colors.
+fn margin_of(study: Study) -> Size { digits(max(study.draft.grid.picks, study.setup.shafts)) + 2 }
+
+// The columns that the whole chart takes. Room for pedals comes in eights, so that what's beside
+// the chart doesn't move at every stroke.
+pub fn full_width(study: Study) -> Size {
+  cells = study.draft.grid.ends() + study.setup.pedals().round_up(8)
+  max(margin_of(study) + 1 + cells * cell_width, warning_width)
 }
 
 fn digits(number: Size) -> Size { "{number}".size }

@@ -180,12 +180,13 @@ fn reading(text: Str, is_trouble: Bool) -> Run {
   if is_trouble { Run { text: "  {text}!", style: alarm } } else { Run { text: "  {text} " } }
 }
 
-// The chart, with the cloth beside it.
+// The chart, with the cloth beside it in the width that's left.
 fn workbench(app: App) {
-  ui.row(gap: 2, () => {
-    ui.canvas(width: :weighted(3), (edit frame) => chart.draw(edit frame, app))
+  ui.with_size((columns, _) => ui.row(gap: 2, () => {
+    width = min(chart.full_width(app.study.value), columns - columns / 4)
+    ui.canvas(width: :fixed(width), (edit frame) => chart.draw(edit frame, app))
     cloth_preview(app)
-  })
+  }))
 }
 
 fn cloth_preview(app: App) {

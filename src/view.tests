@@ -199,3 +199,9 @@ test "the end that needs one shaft too many is pointed out" {
   expect not after(twill, "").shows("!")
   expect after(twill, "l ").frame.text().lines()[15].starts_with("      !    ")
 }
+
+test "every mode can be drawn on a screen of any size" (sketch: Sketch, columns: u8, rows: Side) {
+  for keys in ["", "v", "s", "m", "c", "w", "i"] {
+    _ = after(sketch.grid(), keys, (Int(columns), 2 * (rows - 1)))
+  }
+}
