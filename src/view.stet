@@ -7,6 +7,7 @@ import ./cloth
 import ./draft { Limit, Study }
 import ./dye { Dye }
 import ./grid { Axis, Cell }
+import ./help
 import ./review { Review }
 import ./sheet
 
@@ -39,7 +40,9 @@ pub fn show(edit app: App) {
 
   if app.mode is not :painting and ui.is_pressed(:escape, help: "back") { app.mode = :painting }
   if ui.is_pressed(:char('q'), help: if app.mode is :painting { "quit" } else { "" }) { ui.quit() }
+  if ui.is_pressed(:char('?'), help: "keys") { app.is_showing_help = true }
   ui.key_help()
+  if app.is_showing_help { help.show(edit app.is_showing_help) }
 }
 
 pub fn warning(text: Str) { ui.label(text, style: alarm) }

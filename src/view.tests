@@ -201,7 +201,14 @@ test "the end that needs one shaft too many is pointed out" {
 }
 
 test "every mode can be drawn on a screen of any size" (sketch: Sketch, columns: u8, rows: Side) {
-  for keys in ["", "v", "s", "m", "c", "w", "i"] {
+  for keys in ["", "v", "s", "m", "c", "w", "i", "?"] {
     _ = after(sketch.grid(), keys, (Int(columns), 2 * (rows - 1)))
   }
+}
+
+test "? lists the keys, and closing the list keeps the stamp in hand" {
+  outcome = after(diagonal(4), "s?")
+  expect outcome.shows("arrows or h j k l") and outcome.shows("the corner between them.")
+  expect after(diagonal(4), "s?\x1b").app.mode is :stamping
+  expect not after(diagonal(4), "s?\x1b").shows("arrows")
 }
