@@ -1,0 +1,68 @@
+#!/usr/bin/env python3
+"""Takes a random drawing as wide as a whole warp through every mode of the built program, kills it
+once it has saved a merge, and then weaves by the printed instructions."""
+import fcntl
+import json
+import os
+import pty
+import random
+import re
+import select
+import struct
+import subprocess
+import termios
+import time
+
+SIZE = 1000
+PROGRAM = os.environ["PROGRAM"]
+
+
+def saved_drawing():
+    with open("large.json") as file:
+        return json.load(file)["drawing"]
+
+
+def type_until_saved(keys, before):
+    keyboard, terminal = pty.openpty()
+    fcntl.ioctl(terminal, termios.TIOCSWINSZ, struct.pack("4H", 50, 160, 0, 0))
+    program = subprocess.Popen([PROGRAM, "large.json"], stdin=terminal, stdout=terminal)
+    os.close(terminal)
+    try:
+        screen = b""
+        while b"Shafts" not in screen:
+            screen += os.read(keyboard, 65536)
+        os.write(keyboard, keys)
+
+        deadline = time.monotonic() + 55
+        while saved_drawing() == before:
+            assert time.monotonic() < deadline, "nothing was saved"
+            while select.select([keyboard], [], [], 0.2)[0]:
+                os.read(keyboard, 65536)
+    finally:
+        program.kill()
+        program.wait()
+
+
+def weave(sheet):
+    threading = " ".join(re.findall(r"^Shaft([ \d]+)$", sheet, re.M)).split()
+    pedaling = " ".join(re.findall(r"^Pedal([ \d]+)$", sheet, re.M)).split()
+    ties = re.findall(r"^Pedal (\d+) raises (.*)$", sheet, re.M)
+    raised = {pedal: set(re.findall(r"\d+", shafts)) for pedal, shafts in ties}
+    return [
+        "".join("#" if shaft in raised[pedal] else "." for shaft in threading) for pedal in pedaling
+    ]
+
+
+random.seed(1)
+drawing = ["".join(random.choices("#.", k=SIZE)) for _ in range(SIZE)]
+with open("large.json", "w") as file:
+    colors = ["gold"] * SIZE
+    json.dump({"drawing": drawing, "warp": colors, "weft": colors, "limits": {}}, file)
+
+type_until_saved(b"n" b"vhk\rxymmmrrr\x1b" b"c\x1b" b"w\x1b" b"i\x1b" b"m\tn\r", drawing)
+merged = saved_drawing()
+assert len(set(zip(*merged))) == SIZE - 1
+
+sheet = subprocess.check_output([PROGRAM, "--print", "large.json"], encoding="utf-8")
+assert f"on {SIZE - 1} shafts" in sheet
+assert weave(sheet) == merged
