@@ -20,3 +20,19 @@ is a row. A *float* is a stretch where a thread passes others without being wove
 5. A stamp paints just what its preview showed.
 6. I don't lose my work: I can undo any edit, what I saved comes back the same, and a file that
    isn't my drawing is never written over unasked.
+
+## Other rules
+- Pedals raise shafts (a rising shed), and each pick takes one pedal. Shafts are numbered as their
+  columns first appear from the left, and pedals as their rows first appear from the top.
+- A new loom has 4 shafts and 6 pedals. A drawing that needs more is still set up in full, and its
+  instructions begin with a warning.
+- The `!` goes to the threads of the least used shafts or pedals, and to the later ones in a tie.
+- A merge makes all of the ends on one shaft like those of another, and changes no color. Each shaft
+  is offered its nearest, with all ties. Suggestions keep coming until the shafts fit the loom.
+- A mirrored stamp doesn't double the thread that it turns on. A single stamp carries on over the edge
+  of the drawing, and is cut off where it would meet itself. Repeats spread both ways from the cursor,
+  with a warning if they don't come out even.
+- A drawing has at least one end and one pick, and no largest size. Undo lasts for the session.
+- Changes are saved every second, and on leaving. A new file isn't made until something is changed.
+- If something else changes the file, saving stops until Ctrl-S writes over it. A drawing that still
+  can't be saved on leaving is printed instead, and the exit code is 1.
