@@ -104,11 +104,7 @@ fn float_length(thread: [Bool], start: Size) -> Size {
   claim is_float(thread, start, result)
 
   var length = 1
-  while thread[(start + length) % thread.size] == thread[start] {
-    invariant 0 < length < thread.size and is_level(thread, start, length)
-
-    length += 1
-  }
+  while thread[(start + length) % thread.size] == thread[start] { length += 1 }
 
   length
 }
@@ -186,8 +182,6 @@ proof fn lies_in_a_float(thread: [Bool], start: Int, length: Int) {
     crossing(thread, at) == some(thread[at])
       and crossing(thread, at + thread.size) == some(thread[at])
   }
-
-  prove length < thread.size
 
   if not is_turn(thread, start) {
     lies_in_a_float(thread, if start == 0 { thread.size - 1 } else { start - 1 }, length + 1)

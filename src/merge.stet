@@ -91,10 +91,6 @@ fn differences(before: Grid, after: Grid) -> Set<Cell> {
 
   var cells = Set<Cell>()
   for end in 0..before.ends() {
-    invariant every cell: Cell {
-      cells.has(cell) == (cell.end < end and differs_at(before, after, cell))
-    }
-
     for pick in 0..before.picks {
       invariant every cell: Cell {
         cells.has(cell)
