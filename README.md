@@ -16,10 +16,10 @@ A new file starts as a twill on four shafts. `?` lists all of the keys.
 
 1. Press `s` for a stamp and Tab for the twill. `m m m` mirrors it both ways, `r r r` repeats it both
    ways, and Space presses it. Now you have diamonds. Esc puts the stamp down.
-2. Space flips the cell under the cursor. That takes a fifth shaft, so a `!` appears below its end.
+2. Move right, and flip that cell with Space. Its end now takes a fifth shaft, and gets a `!`.
 3. `m` suggests a merge, and marks each cell that it would change. Tab shows the next suggestion, and
    Enter takes it.
-4. `c 2 2 2 3 r` stripes the warp in indigo and madder. Esc goes back.
+4. `c 2 2 3 r` stripes the warp in indigo and madder. Esc goes back.
 5. `i` shows the instructions, and `q` quits.
 
 Tell it about your own loom with `-` `+` for shafts, `[` `]` for pedals, and `<` `>` for the longest
