@@ -33,3 +33,56 @@ test "of two windows that save at once, one wins and the other is told" {
   expect results[0] != results[1]
   expect DraftFile.open("scarf.json").draft.value == drafts[if results[0] { 0 } else { 1 }]
 }
+
+fn draft_on_disk() -> Draft { DraftFile.open_existing("scarf.json").draft.value }
+
+// The starter, and three others. With so few, a generated session often comes back to one.
+type Version = Int where 0 <= it < 4
+
+fn numbered(version: Version) -> Draft {
+  if version == 0 { Draft.starter() } else { Draft.new(drawn("#".repeat(version) + ".")) }
+}
+
+test "each save of a session reaches the file, even one that undoes the last" {
+  var file = DraftFile.open("scarf.json")
+  for version in [1, 2, 1, 0] {
+    file.save(numbered(version))
+    expect draft_on_disk() == numbered(version)
+  }
+}
+
+type Step = save(Version) | overwrite(Version) | another_writes | another_deletes
+
+test "a save is refused just while the file is someone else's" (steps: List<Step>) {
+  var file = DraftFile.open("scarf.json"), last_saved: Version = 0
+  var expected: List<u8>? = none, is_theirs = false
+  for step in steps.first_items(20) {
+    match step {
+      :save(version) if version == last_saved => file.save(numbered(version))
+      :save(version) if is_theirs =>
+        expect file.save(numbered(version)) fails Problem.changed_elsewhere
+      :save(version) | :overwrite(version) => {
+        if step is :save(_) {
+          file.save(numbered(version))
+        } else {
+          file.overwrite(numbered(version))
+        }
+
+        (last_saved, is_theirs) = (version, false)
+        expected = concat([encode(numbered(version)), "\n"])
+      }
+      :another_writes => {
+        io.save("scarf.json", "theirs")
+        is_theirs = true
+        expected = copy "theirs".bytes
+      }
+      :another_deletes => {
+        io.remove("scarf.json")
+        is_theirs = false
+        expected = none
+      }
+    }
+
+    expect Fs.files.get("scarf.json") == expected
+  }
+}

@@ -26,6 +26,25 @@ test "q saves and quits, and the next run carries on" {
   expect main() == 0 and first_saved_pick() == "....##..##.."
 }
 
+test "each edit is in the file within a second, and so is its undoing" {
+  run_as_written()
+  edits = [" ", "l ", "u", "u", "U?"]  // The last leaves the list of keys open.
+  for at, keys in edits { Stdin.after(100ms + 1s * at, keys) }
+  Stdin.after(10s, "?q")
+  (exit_code, saved) = tasks.all(
+    () => main(),
+    () => {
+      _ = tasks.sleep(50ms)
+      edits.map(_ => {
+        _ = tasks.sleep(1s)
+        first_saved_pick()
+      })
+    },
+  )
+  expect saved == [flipped, "....##..##..", flipped, "##..##..##..", flipped]
+  expect exit_code == 0 and not Stdout.out.contains("Not saved")
+}
+
 test "just looking makes no file" {
   run_as_written()
   Stdin.after(5s, "q")
