@@ -36,42 +36,50 @@ fn decode(contents: [u8]) -> Draft {
   Draft.from_parts(grid, saved.warp, saved.weft, saved.limits) else fail Problem.bad_colors
 }
 
-// The file as it was when it was last read or written. It has no contents if it was missing.
-pub type DraftFile { path: Path, contents: Frozen<List<u8>>?, pub readonly draft: Frozen<Draft> }
+pub type DraftFile {
+  path: Path,
+  pub readonly draft: Frozen<Draft>,  // as it was last read or saved
+
+  // A write can fail after it has replaced the file. So from then until one works, the file may not
+  // hold `draft`, and either its old contents or the new ones count as ours.
+  has_write_failed: Bool = false,
+  our_contents: List<Frozen<List<u8>>>,
+}
 
 // A missing file stands for the starter draft, and isn't made until that's changed.
 pub fn DraftFile.open(path: Path) -> DraftFile {
   DraftFile.open_existing(path) catch io.Error { reason: :missing, .. } {
-    DraftFile { path, contents: none, draft: Frozen.of(Draft.starter()) }
+    DraftFile { path, draft: Frozen.of(Draft.starter()), our_contents: [] }
   }
 }
 
 pub fn DraftFile.open_existing(path: Path) -> DraftFile {
   contents = io.read(path)
-  DraftFile { path, draft: Frozen.of(decode(contents)), contents: Frozen.of(contents) }
+  DraftFile { path, draft: Frozen.of(decode(contents)), our_contents: [Frozen.of(contents)] }
 }
 
 // Saves the draft if it has changed, unless that would write over someone else's changes.
 pub fn DraftFile.save(edit self, draft: Draft) {
-  if draft != @draft.value { @write(draft, overwrites: false) }
+  if @has_write_failed or draft != @draft.value { @write(draft, overwrites: false) }
 }
 
 pub fn DraftFile.overwrite(edit self, draft: Draft) { @write(draft, overwrites: true) }
 
 fn DraftFile.write(edit self, draft: Draft, overwrites: Bool) {
-  contents = concat([encode(draft), "\n"])
-  io.update(@path, wait: 2s, f: found => {
-    if found is some(theirs) and not (overwrites or theirs == contents or @last_held(theirs)) {
+  contents = Frozen.of(concat([encode(draft), "\n"]))
+  @has_write_failed = true
+  path = copy @path
+  io.update(path, wait: 2s, f: found => {
+    if found is some(theirs) and not (overwrites or theirs == contents.value or @is_ours(theirs)) {
       fail Problem.changed_elsewhere
     }
 
-    contents
+    @our_contents.retain(ours => found is some(there) and ours.value == there)
+    @our_contents.push_unique(contents)
+    contents.value
   })
 
-  @contents = Frozen.of(contents)
-  @draft = Frozen.of(draft)
+  self = DraftFile { path, draft: Frozen.of(draft), our_contents: [contents] }
 }
 
-fn DraftFile.last_held(self, found: [u8]) -> Bool {
-  @contents is some(known) and known.value == found
-}
+fn DraftFile.is_ours(self, found: [u8]) -> Bool { @our_contents.any(ours => ours.value == found) }

@@ -54,13 +54,15 @@ test "each save of a session reaches the file, even one that undoes the last" {
 type Step = save(Version) | overwrite(Version) | another_writes | another_deletes
 
 test "a save is refused just while the file is someone else's" (steps: List<Step>) {
-  var file = DraftFile.open("scarf.json"), last_saved: Version = 0
+  var file = DraftFile.open("scarf.json"), last_saved: Version? = 0
   var expected: List<u8>? = none, is_theirs = false
   for step in steps.first_items(20) {
     match step {
       :save(version) if version == last_saved => file.save(numbered(version))
-      :save(version) if is_theirs =>
+      :save(version) if is_theirs => {
         expect file.save(numbered(version)) fails Problem.changed_elsewhere
+        last_saved = none  // Undoing the edit doesn't put her drawing back in the file.
+      }
       :save(version) | :overwrite(version) => {
         if step is :save(_) {
           file.save(numbered(version))
@@ -68,7 +70,8 @@ test "a save is refused just while the file is someone else's" (steps: List<Step
           file.overwrite(numbered(version))
         }
 
-        (last_saved, is_theirs) = (version, false)
+        last_saved = version
+        is_theirs = false
         expected = concat([encode(numbered(version)), "\n"])
       }
       :another_writes => {
@@ -85,4 +88,54 @@ test "a save is refused just while the file is someone else's" (steps: List<Step
 
     expect Fs.files.get("scarf.json") == expected
   }
+}
+
+// A save makes fewer calls to the disk than this, which the next test checks.
+const calls_in_a_save = 40
+
+test "the tests of a failing disk reach the end of a save" {
+  var file = DraftFile.open("scarf.json")
+  file.save(numbered(1))
+  Fs.failing_calls = [calls_in_a_save - 1]
+  file.save(numbered(2))
+  expect not Fs.failing_calls.is_empty()
+}
+
+// Saves while one of the disk's calls fails. Some of those come after the file has been replaced.
+fn save_on_failing_disk(edit file: DraftFile, draft: Draft, calls_before_failure: Int) {
+  Fs.failing_calls = [calls_before_failure]
+  file.save(draft) catch _ {}
+  Fs.failing_calls = []
+}
+
+test "after a save fails, the next one works, even if it undoes the edit" {
+  var file = DraftFile.open("scarf.json")
+  file.save(numbered(1))
+  save_on_failing_disk(edit file, numbered(2), each(0..calls_in_a_save))
+
+  next = numbered(each(1, 2, 3))
+  file.save(next)
+  expect draft_on_disk() == next
+  Disk.restart(0)
+  expect draft_on_disk() == next
+}
+
+test "a failed save is no excuse to write over someone else's file" {
+  var file = DraftFile.open("scarf.json")
+  save_on_failing_disk(edit file, numbered(1), each(0..calls_in_a_save))
+  io.save("scarf.json", "theirs")
+  expect file.save(numbered(2)) fails Problem.changed_elsewhere
+  expect io.read("scarf.json") == "theirs"
+}
+
+test "a failed save that replaced the file is still ours after another that didn't" {
+  var file = DraftFile.open("scarf.json")
+  file.save(numbered(1))
+  save_on_failing_disk(edit file, numbered(2), each(0..calls_in_a_save))
+  Fs.free_bytes = 0
+  expect file.save(numbered(3)) fails io.Error { reason: :full, .. }
+
+  Fs.free_bytes = 1_000_000
+  file.save(numbered(0))
+  expect draft_on_disk() == numbered(0)
 }

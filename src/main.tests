@@ -103,6 +103,12 @@ test "Ctrl-S does write over them" {
   expect run_beside_another_writer(" \x13q") == 0 and first_saved_pick() == flipped
 }
 
+test "a Ctrl-S that fails isn't forgotten, though nothing was edited" {
+  Fs.free_bytes = 10
+  expect run_beside_another_writer("\x13q") == 1 and Fs.files["scarf.json"] == "theirs"
+  expect Stdout.out.contains(`"##..##..##.."`)
+}
+
 test "it says so if there's no terminal" {
   Terminal.attached = false
   expect main() == 1 and Log.lines.any(line => line.contains("can't use the terminal"))
