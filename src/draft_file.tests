@@ -1,6 +1,6 @@
 import system { FakeDisk }
 import tasks
-import ./samples { Sketch, drawn }
+import ./samples { Design, Sketch, drawn }
 
 with Fs, Disk, FileInfo, FileControl = FakeDisk.new()
 
@@ -10,6 +10,12 @@ test "a draft comes back as it was saved" (sketch: Sketch, warp: Dye, weft: Dye,
   draft.dye(:weft, sketch.picks - 1, weft)
   draft.limits = limits
   expect decode(encode(draft)) == draft
+}
+
+test "every thread's color comes back from the file" (design: Design) {
+  var file = DraftFile.open("scarf.json")
+  file.overwrite(design.draft())
+  expect draft_on_disk() == design.draft()
 }
 
 test "a damaged file is refused" {
@@ -138,4 +144,34 @@ test "a failed save that replaced the file is still ours after another that didn
   Fs.free_bytes = 1_000_000
   file.save(numbered(0))
   expect draft_on_disk() == numbered(0)
+}
+
+test "a power cut leaves the old drawing or the new, and the new if the save had finished" {
+  var file = DraftFile.open("scarf.json")
+  file.save(numbered(1))
+  Disk.garbles_torn_writes = true
+  Disk.power_loss_after = each(0..12)
+  has_finished = saves(file, numbered(2))
+  Disk.restart(each(0..10))
+  expect draft_on_disk() == numbered(2) or (not has_finished and draft_on_disk() == numbered(1))
+
+  // Nothing that the cut left behind gets in the next run's way.
+  expect saves(DraftFile.open("scarf.json"), numbered(3)) and draft_on_disk() == numbered(3)
+}
+
+test "a file that can't be read isn't taken for a new one" {
+  io.save("scarf.json", encode(numbered(1)))
+  Fs.denied = ["scarf.json"]
+  expect DraftFile.open("scarf.json") fails io.Error { reason: :denied, .. }
+}
+
+test "a file that was written by hand is left as it is until the drawing changes" {
+  by_hand = `{"drawing": ["#."], "warp": ["indigo", "indigo"], "weft": ["natural"], "limits": {}}`
+  io.save("scarf.json", by_hand)
+  var file = DraftFile.open("scarf.json")
+  file.save(numbered(1))
+  expect io.read("scarf.json") == by_hand
+
+  file.save(numbered(2))
+  expect draft_on_disk() == numbered(2)
 }

@@ -1,5 +1,7 @@
 // Drawings for the other tests.
-import ./grid { Grid }
+import ./draft { Draft, Limits }
+import ./dye { Dye }
+import ./grid { Axis, Grid }
 
 // Reads rows that have spaces between them.
 pub fn drawn(rows: Str) -> Grid {
@@ -15,4 +17,23 @@ pub fn Sketch.grid(self) -> Grid {
   Grid.new(@ends, @picks, (end, pick) => {
     not @marks.is_empty() and @marks[(end * @picks + pick) % @marks.size]
   })
+}
+
+// A generated draft. Its limits are small, so that the drawing often goes past them.
+pub data Design { sketch: Sketch, dyes: List<Dye>, shafts: Few, pedals: Few, longest_float: Few }
+
+pub type Few = Int where 1 <= it <= 6
+
+pub fn Design.draft(self) -> Draft {
+  var draft = Draft.new(@sketch.grid()), dyed = 0
+  draft.limits = Limits { shafts: @shafts, pedals: @pedals, longest_float: @longest_float }
+  if @dyes.is_empty() { return draft }
+  for axis in Axis.all {
+    for thread in 0..draft.grid.threads(axis) {
+      draft.dye(axis, thread, @dyes[dyed % @dyes.size])
+      dyed += 1
+    }
+  }
+
+  draft
 }
