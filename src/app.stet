@@ -155,6 +155,8 @@ pub fn App.look_at(edit self, take review: Review) {
 
 // The suggestions keep coming until the drawing fits the loom.
 pub fn App.accept_merge(edit self, review: Review) {
+  claim @draft() == review.outcome.draft
+
   @change((edit draft) => draft = review.outcome.draft)
   if @study.setup.shafts > @draft().limits.shafts { @suggest_merges() } else { @mode = :painting }
 }

@@ -81,7 +81,7 @@ spec fn differs_at(before: Grid, after: Grid, cell: Cell) -> Bool {
     and before.is_over(cell.end, cell.pick) != after.is_over(cell.end, cell.pick)
 }
 
-spec fn lists_the_differences(cells: Set<Cell>, before: Grid, after: Grid) -> Bool {
+pub spec fn lists_the_differences(cells: Set<Cell>, before: Grid, after: Grid) -> Bool {
   every cell: Cell { cells.has(cell) == differs_at(before, after, cell) }
 }
 

@@ -10,13 +10,26 @@ pub type Review {
   pub readonly outcome: Study,
 }
 
+// **Only the marked cells change.** The colors and the loom's limits stay as they are.
+pub spec fn Review.is_true_to(self, draft: Draft) -> Bool {
+  after = @outcome.draft
+  after.warp == draft.warp
+    and after.weft == draft.weft
+    and after.limits == draft.limits
+    and merge.lists_the_differences(@changes, draft.grid, after.grid)
+}
+
 // Returns none if there's only one shaft.
 pub fn Review.start(draft: Draft) -> Review? {
+  claim if result is some(review) { review.is_true_to(draft) }
+
   merges = merge.suggest(draft.grid)
   if merges.is_empty() { none } else { Review.of(draft, merges, 0) }
 }
 
 fn Review.of(draft: Draft, take merges: List<Merge>, at: Size) -> Review {
+  claim result.is_true_to(draft)
+
   proposal = merges[at].propose(draft.grid)
   var merged = copy draft
   merged.redraw(proposal.merged)
@@ -24,6 +37,8 @@ fn Review.of(draft: Draft, take merges: List<Merge>, at: Size) -> Review {
 }
 
 pub fn Review.step(self, draft: Draft, by: Int) -> Review {
+  claim result.is_true_to(draft)
+
   Review.of(draft, @merges, (@at + by).floor_mod(@merges.size))
 }
 

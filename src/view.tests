@@ -1,7 +1,7 @@
 // A Session runs the view with no terminal.
 import ./draft { Draft }
 import ./grid { Grid }
-import ./samples { Side, Sketch, drawn }
+import ./samples { Design, Side, Sketch, drawn }
 
 data Outcome { app: App, frame: tui.Frame }
 
@@ -12,7 +12,11 @@ fn render(edit session: ui.Session, edit app: App) -> tui.Frame {
 }
 
 fn after(grid: Grid, keys: Str, size: (Int, Int) = (80, 24)) -> Outcome {
-  var app = App.new(Draft.new(grid)), session = ui.Session.new(size)
+  type_into(Draft.new(grid), keys, size)
+}
+
+fn type_into(draft: Draft, keys: Str, size: (Int, Int) = (80, 24)) -> Outcome {
+  var app = App.new(draft), session = ui.Session.new(size)
   session.send_keys(keys, uses_alt: false)
   frame = render(edit session, edit app)
   Outcome { app, frame }
@@ -150,6 +154,24 @@ test "the cells marked on the screen are those that Enter changes" (sketch: Sket
       expect (sign == '-') == (was_over and not is_over)
     }
   }
+}
+
+test "merging down to the loom's shafts changes no color and no limit" (
+  design: Design,
+  tabs: Side,
+) {
+  before = design.draft()
+  merged = type_into(before, "m" + "\t".repeat(tabs - 1) + "\r".repeat(12)).app
+  expect merged.study.setup.shafts <= before.limits.shafts
+  expect merged.draft().warp == before.warp and merged.draft().weft == before.weft
+  expect merged.draft().limits == before.limits
+}
+
+test "a suggestion says what it would do to the shafts, the pedals and the floats" {
+  expect after(drawn("#.#.#. .#.#.# #.#... .#.###"), "m").shows("Shafts 3 → 2, pedals 4 → 2,")
+  expect after(diagonal(6), "m").shows("floats 0 → 1.")
+  expect after(drawn("#.#.#. .#.#.# #.#.#. .#.###"), "m\t")
+    .shows("make end 1 and 1 more on its shaft like end 5.")
 }
 
 test "a change that's off the screen is counted, and n goes to it" {
