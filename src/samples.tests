@@ -1,4 +1,5 @@
 // Drawings for the other tests.
+import random
 import ./draft { Draft, Limits }
 import ./dye { Dye }
 import ./grid { Axis, Grid }
@@ -7,6 +8,9 @@ import ./grid { Axis, Grid }
 pub fn drawn(rows: Str) -> Grid {
   Grid.parse(rows.words().map(row => "{row}")) else panic("the sample isn't a grid")
 }
+
+// Every end needs a shaft of its own.
+pub fn diagonal(size: Size) -> Grid { Grid.new(size, size, (end, pick) => end == pick) }
 
 pub type Side = Int where 1 <= it <= 12
 
@@ -36,4 +40,19 @@ pub fn Design.draft(self) -> Draft {
   }
 
   draft
+}
+
+// A generated drawing that's often too large for the screen. It's woven at random, on at most this
+// many shafts and pedals.
+pub data Blanket { ends: Span, picks: Span, shafts: Parts, pedals: Parts, seed: u32 }
+
+pub type Span = Int where 1 <= it <= 50
+pub type Parts = Int where 1 <= it <= 16
+
+pub fn Blanket.grid(self) -> Grid {
+  var rng = random.new(@seed)
+  threading = List.filled_by(@ends, _ => rng.below(@shafts))
+  pedaling = List.filled_by(@picks, _ => rng.below(@pedals))
+  ties = List.filled_by(@shafts * @pedals, _ => rng.below(2) == 0)
+  Grid.new(@ends, @picks, (end, pick) => ties[pedaling[pick] * @shafts + threading[end]])
 }

@@ -1,29 +1,7 @@
-// A Session runs the view with no terminal.
 import ./draft { Draft }
 import ./grid { Grid }
-import ./samples { Design, Side, Sketch, drawn }
-
-data Outcome { app: App, frame: tui.Frame }
-
-fn Outcome.shows(self, text: Str) -> Bool { @frame.text().contains(text) }
-
-fn render(edit session: ui.Session, edit app: App) -> tui.Frame {
-  session.render((edit provider) => with ui.View = edit provider { show(edit app) })
-}
-
-fn after(grid: Grid, keys: Str, size: (Int, Int) = (80, 24)) -> Outcome {
-  type_into(Draft.new(grid), keys, size)
-}
-
-fn type_into(draft: Draft, keys: Str, size: (Int, Int) = (80, 24)) -> Outcome {
-  var app = App.new(draft), session = ui.Session.new(size)
-  session.send_keys(keys, uses_alt: false)
-  frame = render(edit session, edit app)
-  Outcome { app, frame }
-}
-
-// Every end needs a shaft of its own.
-fn diagonal(size: Size) -> Grid { Grid.new(size, size, (end, pick) => end == pick) }
+import ./samples { Design, Side, Sketch, diagonal, drawn }
+import ./screen { after, render, type_into }
 
 test "Space flips the cell under the cursor, which wraps round the edges" {
   expect after(drawn("... ..."), "\x1b[D\x1b[A ").app.grid() == drawn("... ..#")
