@@ -1,6 +1,7 @@
 import ./grid { Grid }
 import ./samples { Blanket, Design, Span, diagonal }
 import ./screen { after, type_into }
+import ./walk { is_in_long_float }
 
 // The smallest screen that the program is made for, a tall one and a wide one.
 table Terminal | size: (Int, Int) {
@@ -57,4 +58,14 @@ test "nothing is cut off as a drawing outgrows the screen" {
 
 test "shafts and pedals of three digits are written in full" {
   expect_true_chart(diagonal(110), "hk", each(Terminal.all))
+}
+
+test "each cell of a long float is struck through the way that its thread runs" (design: Design) {
+  draft = design.draft()
+  chart = type_into(draft, each("", "c")).chart()
+  for cell in chart.cells() {
+    sign = chart.sign(cell)
+    expect (sign is '│' | '┼') == is_in_long_float(draft.grid, cell, 0, 1, design.longest_float)
+    expect (sign is '─' | '┼') == is_in_long_float(draft.grid, cell, 1, 0, design.longest_float)
+  }
 }

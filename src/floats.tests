@@ -1,4 +1,5 @@
 import ./samples { Side, Sketch, drawn }
+import ./walk { is_in_long_float }
 
 fn floats_of(marks: Str, allowed: Size) -> List<Float> {
   long_floats(marks.bytes.map(mark => mark == '#'), allowed)
@@ -25,21 +26,6 @@ test "floats are counted along both the ends and the picks" {
   expect LongFloats.new(drawn("#... .#.. ..#. ...#"), 2).count() == 8
 }
 
-// Walks over the endless cloth in both directions from a cell, until the thread changes sides.
-fn is_in_long_float(grid: Grid, cell: Cell, across: Int, down: Int, allowed: Size) -> Bool {
-  var length = 1
-  for sign in [1, -1] {
-    for step in 1..=allowed {
-      end = (cell.end + sign * step * across).floor_mod(grid.ends())
-      pick = (cell.pick + sign * step * down).floor_mod(grid.picks)
-      if grid.is_over(end, pick) != grid.is_over(cell.end, cell.pick) { break }
-      length += 1
-    }
-  }
-
-  length > allowed
-}
-
 test "the flagged cells are those that a walk over the cloth finds" (
   sketch: Sketch,
   allowed: Side,
@@ -53,4 +39,14 @@ test "the flagged cells are those that a walk over the cloth finds" (
       expect (floats.along_pick(cell) is not none) == is_in_long_float(grid, cell, 1, 0, allowed)
     }
   }
+}
+
+test "a float is worded from its own thread's side" {
+  grid = drawn("#.# #.. ..# #..")
+  across_the_edge = Float { start: 3, length: 3 }
+  expect across_the_edge.describe(grid, :warp, 0) == "End 1 floats over 3 across the edge"
+  expect Float { start: 1, length: 2 }.describe(grid, :weft, 1) == "Pick 2 floats over 2"
+  expect Float { start: 2, length: 2 }.describe(grid, :weft, 0)
+    == "Pick 1 floats under 2 across the edge"
+  expect Float { start: 0, length: 2 }.describe(drawn(". . #"), :warp, 0) == "End 1 floats under 2"
 }

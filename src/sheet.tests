@@ -1,6 +1,7 @@
 import ./draft { Draft }
 import ./grid { Grid }
-import ./samples { Sketch, drawn }
+import ./samples { Design, Sketch, drawn }
+import ./walk
 
 test "a whole sheet" {
   var draft = Draft.new(drawn("#.## .#.# ...."))
@@ -68,4 +69,26 @@ test "weaving by the sheet gives the drawing" (sketch: Sketch, across: Repeats, 
     (end, pick) => tile.is_over(end % tile.ends(), pick % tile.picks),
   )
   expect weave(lines(Study.new(Draft.new(grid)))) == grid
+}
+
+// The lines below a title, as far as the next gap.
+fn section_of(page: [Text], title: Str) -> List<Text> {
+  first = page.find_where(line => line.starts_with(title)) else panic("there's no {title}")
+  page[first + 1..].split_where(line => line.is_empty())[0]
+}
+
+test "floats along ends are listed, on the face and on the back" {
+  var draft = Draft.new(drawn("#. #. .# #."))
+  draft.limits.longest_float = 2
+  expect section_of(lines(Study.new(draft)), "FLOATS") == [
+    "End 1 floats over 3 across the edge, from pick 4",
+    "End 2 floats under 3 across the edge, from pick 4",
+  ]
+}
+
+test "the sheet lists the floats that a walk over the cloth finds" (design: Design) {
+  draft = design.draft()
+  found = walk.warnings(draft.grid, design.longest_float).map(float => float.words + float.place)
+  listed = section_of(lines(Study.new(draft)), "FLOATS longer than {design.longest_float}")
+  expect listed == if found.is_empty() { ["None"] } else { found }
 }

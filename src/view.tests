@@ -2,6 +2,7 @@ import ./draft { Draft }
 import ./grid { Grid }
 import ./samples { Design, Side, Sketch, diagonal, drawn }
 import ./screen { after, render, type_into }
+import ./walk
 
 test "Space flips the cell under the cursor, which wraps round the edges" {
   expect after(drawn("... ..."), "\x1b[D\x1b[A ").app.grid() == drawn("... ..#")
@@ -37,6 +38,30 @@ test "n goes round all of the floats" {
   grid = drawn("#.#. ##.. #.#.")
   expect after(grid, "n").shows("End 4 is never woven in.")
   expect after(grid, "nn").shows("End 1 is never woven in.")
+}
+
+test "a float along an end is struck through too" {
+  outcome = after(drawn("#. #. #. .# #. #. #."), "n")
+  expect outcome.shows("1 ▌││││") and outcome.shows("4 ▌· ██") and outcome.shows("5 ▌[│││")
+  expect outcome.shows("End 1 floats over 6 across the edge.")
+    and outcome.shows("Floats over 5: 2!")
+}
+
+test "every long float is counted, and n comes to each and says what it is" (design: Design) {
+  draft = design.draft()
+  floats = walk.warnings(draft.grid, design.longest_float)
+  var app = App.new(draft), session = ui.Session.new((100, 8)), unseen = copy floats
+  count =
+    "Floats over {design.longest_float}: {floats.size}{if floats.is_empty() { "" } else { "!" }}"
+  expect render(edit session, edit app).text().lines()[0].trim().ends_with(count)
+
+  for _ in Set.of(floats.map(float => float.start)) {
+    session.send_keys("n")
+    screen = render(edit session, edit app).text()
+    unseen.retain(float => float.start != app.cursor or not screen.contains("{float.words}."))
+  }
+
+  expect unseen == []
 }
 
 test "the loom's shafts and pedals can be changed, but not to none" {
