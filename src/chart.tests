@@ -1,5 +1,5 @@
-import ./grid { Grid }
-import ./samples { Blanket, Design, Span, diagonal }
+import ./grid { Cell, Grid, Thread }
+import ./samples { Blanket, Design, Parts, Span, diagonal }
 import ./screen { after, type_into }
 import ./walk { is_in_long_float }
 
@@ -68,4 +68,68 @@ test "each cell of a long float is struck through the way that its thread runs" 
     expect (sign is '│' | '┼') == is_in_long_float(draft.grid, cell, 0, 1, design.longest_float)
     expect (sign is '─' | '┼') == is_in_long_float(draft.grid, cell, 1, 0, design.longest_float)
   }
+}
+
+// Whether the loom's shafts or pedals have all gone to threads that are commoner than this one, or
+// as common and earlier.
+fn is_left_over(threads: [Thread], at: Size, available: Size) -> Bool {
+  ranks =
+    threads.map(thread => (-threads.count(other => other == thread), threads.find(thread) else 0))
+  Set.of(ranks.filter(rank => rank < ranks[at])).size >= available
+}
+
+test "the threads that the loom has no shaft or pedal for get a !, and no others" (design: Design) {
+  draft = design.draft()
+  chart = type_into(draft, "").chart()
+  for end in chart.ends {
+    expect chart.blames_end(end) == is_left_over(draft.grid.columns, end, design.shafts)
+  }
+
+  for pick in chart.picks {
+    expect chart.blames_pick(pick) == is_left_over(draft.grid.rows(), pick, design.pedals)
+  }
+}
+
+test "a loom of 4 shafts and 6 pedals lacks 3 and 1 for a diagonal of 7" {
+  chart = after(diagonal(7), "").chart()
+  expect chart.ends.filter(end => chart.blames_end(end)) == [4, 5, 6]
+  expect chart.picks.filter(pick => chart.blames_pick(pick)) == [6]
+}
+
+test "a change that's off the screen to the left or right is counted, and n goes to it" {
+  grid = Grid.new(100, 2, (end, pick) => pick == 0 and end is 1 | 50 | 90)
+  for (keys, end) in [("m", 1), ("mn", 50), ("mnn", 90)] {
+    preview = after(grid, keys)
+    expect preview.shows("2 more changes are out of sight. Press n.")
+    expect preview.chart().sign(Cell { end, pick: 0 }) == '-'
+  }
+}
+
+test "each cell that Enter changes is marked, or is counted as out of sight" (
+  blanket: Blanket,
+  tabs: Parts,
+  across: Span,
+  down: Span,
+) {
+  grid = blanket.grid()
+  keys = "m" + "\t".repeat(tabs - 1) + "l".repeat(across - 1) + "j".repeat(down - 1)
+  preview = after(grid, keys)
+  chart = preview.chart()
+  merged = after(grid, keys + "\r").app.grid()
+  var hidden = 0
+  for end in 0..grid.ends() {
+    for pick in 0..grid.picks {
+      (was_over, is_over) = (grid.is_over(end, pick), merged.is_over(end, pick))
+      if chart.ends.has(end) and chart.picks.has(pick) {
+        expect (chart.sign(Cell { end, pick }) == '+') == (is_over and not was_over)
+        expect (chart.sign(Cell { end, pick }) == '-') == (was_over and not is_over)
+      } else if was_over != is_over {
+        hidden += 1
+      }
+    }
+  }
+
+  warning =
+    preview.frame.text().lines().first_where(line => line.contains("out of sight. Press n."))
+  expect (warning?.words().first()?.to_int() else 0) == hidden
 }

@@ -88,6 +88,10 @@ pub fn Chart.is_over(self, cell: Cell) -> Bool {
 // The half of a cell that the cursor leaves for its sign.
 pub fn Chart.sign(self, cell: Cell) -> Char { @at(@column(cell.end) + 1, @row(cell.pick)).char }
 
+pub fn Chart.blames_end(self, end: Size) -> Bool { @at(@column(end), @gap_row()).char == '!' }
+
+pub fn Chart.blames_pick(self, pick: Size) -> Bool { @at(@gap_column(), @row(pick)).char == '!' }
+
 pub fn Chart.end_color(self, end: Size) -> tui.Color { @at(@column(end), @top - 1).style.color }
 
 pub fn Chart.pick_color(self, pick: Size) -> tui.Color { @at(@left - 1, @row(pick)).style.color }
