@@ -97,7 +97,6 @@ pub fn Draft.repeat_dyes(edit self, axis: Axis, count: Count) {
   for at in count..dyes.size { dyes[at] = dyes[at - count] }
 }
 
-// Nothing can edit a study, so its setup and its floats are never stale.
 pub type Study {
   pub readonly draft: Draft,
   pub readonly setup: Setup,
@@ -105,9 +104,20 @@ pub type Study {
   pub readonly surplus_shafts: Set<Size>,
   pub readonly surplus_pedals: Set<Size>,
 }
+  // **Never stale.** The setup and the floats are this drawing's, under the weaver's own limit.
+  claim @setup == Setup.new(@draft.grid)
+  claim @floats == LongFloats.new(@draft.grid, @draft.limits.longest_float)
 
 pub fn Study.new(draft: Draft) -> Study {
+  claim result.draft == draft
+
+  // **Just enough is blamed.** As many shafts and pedals are surplus as the loom is short of.
+  claim result.surplus_shafts.size == max(result.setup.shafts - draft.limits.shafts, 0)
+  claim result.surplus_pedals.size == max(result.setup.pedals() - draft.limits.pedals, 0)
+
   loom = Setup.new(draft.grid)
+  prove setup.uses_all_of(loom.threading, loom.shafts)
+  prove setup.uses_all_of(loom.pedaling, loom.pedals())
   Study {
     draft,
     floats: LongFloats.new(draft.grid, draft.limits.longest_float),

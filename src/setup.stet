@@ -53,10 +53,64 @@ pub fn Setup.new(grid: Grid) -> Setup {
 // The shafts, or the pedals, that are left over once the loom's own have gone to those with the
 // most threads. `parts` has the shaft of each end, or the pedal of each pick.
 pub fn surplus(parts: [Size], available: Size) -> Set<Size> {
+  claim every needed: Size {
+    if uses_all_of(parts, needed) { result.size == max(needed - available, 0) }
+  }
+
+  claim every part in result { parts.has(part) }
+  claim every lacking in result {
+    every part in parts {
+      result.has(part) or parts.count(each => each == lacking) <= parts.count(each => each == part)
+    }
+  }
+
   var threads = Map<Size, Int>()
-  for part in parts { threads.increment(part) }
+  for at, part in parts {
+    invariant every key: Size { threads.has(key) == parts[..at].has(key) }
+    invariant every key, count in threads { count == parts[..at].count(each => each == key) }
+
+    threads.increment(part)
+  }
+
   busiest_first = threads.entry_list().sorted_by(entry => -entry.value)
-  Set.of(busiest_first.last_items(max(threads.size - available, 0)).map(entry => entry.key))
+  left_over = busiest_first.last_items(max(threads.size - available, 0)).map(entry => entry.key)
+  prove every needed: Size {
+    if uses_all_of(parts, needed) { threads.size == needed }
+  } by {
+    if uses_all_of(parts, needed) { one_of_each(threads.keys(), needed) }
+  }
+
+  prove busiest_first.all_distinct(entry => entry.key)
+  prove left_over.all_distinct(key => key)
+  prove every entry in busiest_first { threads.get(entry.key) == some(entry.value) }
+  prove every part in parts {
+    any entry in busiest_first { entry.key == part }
+  }
+
+  spec kept = threads.size - left_over.size
+  prove every at in 0..left_over.size { left_over[at] == busiest_first[kept + at].key }
+  prove every a in 0..kept {
+    every b in kept..threads.size { busiest_first[b].value <= busiest_first[a].value }
+  }
+
+  prove every part in parts {
+    left_over.has(part) or any at in 0..kept { busiest_first[at].key == part }
+  }
+
+  Set.of(left_over)
+}
+
+// Whether the numbers in `parts` are just those below `count`.
+pub spec fn uses_all_of(parts: [Size], count: Size) -> Bool {
+  (every part in parts { part < count }) and (every part in 0..count { parts.has(part) })
+}
+
+proof fn one_of_each(parts: [Size], count: Size) {
+  require uses_all_of(parts, count), parts.all_distinct(part => part)
+  claim parts.size == count
+
+  pigeonhole_in_range(parts, part => part, 0, count)
+  pigeonhole(range_list(0, count), part => part, parts.map(part => Int(part)))
 }
 
 // Groups are numbered in the order that they first appear. A group's leader is its first thread.
