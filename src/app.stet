@@ -31,6 +31,21 @@ pub type App {
   earlier: Versions = Frozen.of([]),
   undone: Versions = Frozen.of([]),
 }
+  // **Every edit can be undone.** A method leaves the draft alone, or keeps the one that it leaves
+  // for undoing, or else is an undo, and keeps that one for redoing.
+  claim every method except [switch_to] {
+    (@study.draft == old @study.draft and @earlier == old @earlier)
+      or is_pushed(old @study.draft, old @earlier, @earlier)
+      or (is_pushed(@study.draft, @earlier, old @earlier)
+        and is_pushed(old @study.draft, old @undone, @undone))
+  }
+
+// Whether `longer` is `shorter` with this draft after it.
+spec fn is_pushed(draft: Draft, shorter: Versions, longer: Versions) -> Bool {
+  longer.value.size == shorter.value.size + 1
+    and longer.value[..shorter.value.size] == shorter.value
+    and longer.value[shorter.value.size].value == draft
+}
 
 pub fn App.new(draft: Draft) -> App {
   motifs = Preset.all.map(preset => Motif { title: preset.title, grid: preset.motif() })
@@ -53,12 +68,16 @@ pub fn App.change(edit self, apply: fn(edit Draft)) {
 }
 
 pub fn App.undo(edit self) {
+  claim (old @earlier).value.is_empty() or is_pushed(@draft(), @earlier, old @earlier)
+
   version = take_version(edit @earlier) else return
   add_version(edit @undone, @study.draft)
   @switch_to(version.value)
 }
 
 pub fn App.redo(edit self) {
+  claim (old @undone).value.is_empty() or is_pushed(@draft(), @undone, old @undone)
+
   version = take_version(edit @undone) else return
   add_version(edit @earlier, @study.draft)
   @switch_to(version.value)
@@ -180,6 +199,18 @@ pub fn App.pick_up(edit self, anchor: Cell) {
 }
 
 pub fn App.press_stamp(edit self) {
+  // **As previewed.** Every cell comes out as it was shown, whether the stamp covers it or not.
+  claim @grid().ends() == (old self).grid().ends() and @grid().picks == (old self).grid().picks
+  claim if old @mode is :stamping {
+    every cell: Cell {
+      if @grid().has(cell) {
+        @grid().is_over(cell.end, cell.pick) == (old self).would_be_over(cell)
+      }
+    }
+  }
+
+  claim @draft().has_colors_and_limits_of((old self).draft())
+
   stamped = @stamp.pressed_on(@grid(), @cursor)
   @change((edit draft) => draft.redraw(stamped))
 }

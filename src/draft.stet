@@ -51,6 +51,10 @@ pub fn Draft.starter() -> Draft {
   Draft.new(Grid.new(12, 12, (end, pick) => (end - pick).floor_mod(4) < 2))
 }
 
+pub spec fn Draft.has_colors_and_limits_of(self, other: Draft) -> Bool {
+  @warp == other.warp and @weft == other.weft and @limits == other.limits
+}
+
 pub fn Draft.paint(edit self, cell: Cell, is_over: Bool) { @grid.set(cell, is_over) }
 
 pub fn Draft.redraw(edit self, take grid: Grid) {

@@ -12,11 +12,8 @@ pub type Review {
 
 // **Only the marked cells change.** The colors and the loom's limits stay as they are.
 pub spec fn Review.is_true_to(self, draft: Draft) -> Bool {
-  after = @outcome.draft
-  after.warp == draft.warp
-    and after.weft == draft.weft
-    and after.limits == draft.limits
-    and merge.lists_the_differences(@changes, draft.grid, after.grid)
+  @outcome.draft.has_colors_and_limits_of(draft)
+    and merge.lists_the_differences(@changes, draft.grid, @outcome.draft.grid)
 }
 
 // Returns none if there's only one shaft.
