@@ -1,5 +1,5 @@
 import ./grid { Cell, Grid, Thread }
-import ./samples { Blanket, Design, Parts, Span, diagonal }
+import ./samples { Blanket, Design, Parts, Span, diagonal, drawn }
 import ./screen { after, type_into }
 import ./walk { is_in_long_float }
 
@@ -54,6 +54,18 @@ test "wherever the chart is scrolled, each thread in sight has its own shaft or 
 
 test "nothing is cut off as a drawing outgrows the screen" {
   expect_true_chart(diagonal(each(1..32)), each("", "hk"), :usual)
+}
+
+test "nor is anything cut off a drawing that's long and narrow" {
+  (long, short) = (each(10..34), each(3, 9))
+  expect_true_chart(Grid.new(long, short, (end, pick) => end % short == pick), "", :usual)
+  expect_true_chart(Grid.new(short, long, (end, pick) => pick % short == end), "", :usual)
+}
+
+test "the status line gives the shaft and the pedal at the cursor" {
+  grid = drawn("##.. ##.. .##. #..#")
+  expect after(grid, "lllj").shows("End 4 (shaft 4) is under pick 2 (pedal 1).")
+  expect after(grid, "k").shows("End 1 (shaft 1) is over pick 4 (pedal 3).")
 }
 
 test "shafts and pedals of three digits are written in full" {
@@ -131,5 +143,19 @@ test "each cell that Enter changes is marked, or is counted as out of sight" (
 
   warning =
     preview.frame.text().lines().first_where(line => line.contains("out of sight. Press n."))
-  expect (warning?.words().first()?.to_int() else 0) == hidden
+  expect (warning is none) == (hidden == 0)
+  if warning is some(line) {
+    expect line.starts_with("{hidden.with_commas()} more change")
+  }
+}
+
+test "a count of hidden changes that runs into thousands still fits" {
+  grid = Grid.new(2, 1100, (end, _) => end == 0)
+  expect after(grid, "m").shows("1,084 more changes are out of sight. Press n.")
+}
+
+test "the ends that would change are yellow, and those that they'd match are cyan" {
+  chart = after(drawn("#.#.#. .#.#.# #.#.#. .#.###"), "m").chart()
+  expect chart.ends.map(end => chart.color(Cell { end, pick: 0 }))
+    == [:cyan, :usual, :cyan, :usual, :yellow, :usual]
 }

@@ -85,6 +85,10 @@ pub fn Chart.is_over(self, cell: Cell) -> Bool {
   spot.char == '█' or spot.style.reverse
 }
 
+pub fn Chart.color(self, cell: Cell) -> tui.Color {
+  @at(@column(cell.end), @row(cell.pick)).style.color
+}
+
 // The half of a cell that the cursor leaves for its sign.
 pub fn Chart.sign(self, cell: Cell) -> Char { @at(@column(cell.end) + 1, @row(cell.pick)).char }
 

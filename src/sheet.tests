@@ -1,6 +1,6 @@
 import ./draft { Draft }
 import ./grid { Grid }
-import ./samples { Design, Sketch, drawn }
+import ./samples { Blanket, Design, Sketch, drawn }
 import ./walk
 
 test "a whole sheet" {
@@ -91,4 +91,43 @@ test "the sheet lists the floats that a walk over the cloth finds" (design: Desi
   found = walk.warnings(draft.grid, design.longest_float).map(float => float.words + float.place)
   listed = section_of(lines(Study.new(draft)), "FLOATS longer than {design.longest_float}")
   expect listed == if found.is_empty() { ["None"] } else { found }
+}
+
+test "the sheet warns of just what the loom is short of" (design: Design) {
+  draft = design.draft()
+  page = lines(Study.new(draft))
+  expect page.has("Too many shafts: the loom has {design.shafts}.")
+    == (Set.of(draft.grid.columns).size > design.shafts)
+  expect page.has("Too many pedals: the loom has {design.pedals}.")
+    == (Set.of(draft.grid.lines()).size > design.pedals)
+}
+
+test "winding yarn by the sheet gives each thread its color" (design: Design) {
+  draft = design.draft()
+  var warp = List<Text>(), weft = List<Text>()
+  for line in section_of(lines(Study.new(draft)), "COLORS") {
+    edit wound = if line.starts_with("End") { warp } else { weft }
+    threads = numbers(line.replace("-", " ").replace(":", ""))
+    expect threads[0] == wound.size + 1
+    wound.grow_to(threads[threads.size - 1], "{line.words().last() else ""}")
+  }
+
+  expect warp == draft.warp.map(dye => "{dye.name}") and weft == draft.weft.map(dye => "{dye.name}")
+}
+
+test "each shaft and pedal is printed under the number of its own thread" (blanket: Blanket) {
+  study = Study.new(Draft.new(blanket.grid()))
+  page = lines(study)
+  var threading = Map<Int, Int>(), pedaling = Map<Int, Int>()
+  for at, line in page {
+    if not (line.starts_with("End  ") or line.starts_with("Pick  ")) { continue }
+    edit parts = if line.starts_with("End") { threading } else { pedaling }
+    expect line.size == page[at + 1].size
+    for column, thread in numbers(line) { parts[thread - 1] = numbers(page[at + 1])[column] - 1 }
+  }
+
+  expect threading.size == blanket.ends and pedaling.size == blanket.picks
+  for end, shaft in study.setup.threading { expect threading.get(end) == shaft }
+  for pick, pedal in study.setup.pedaling { expect pedaling.get(pick) == pedal }
+  expect weave(page) == blanket.grid()
 }

@@ -1,4 +1,4 @@
-import ./draft { Draft }
+import ./draft { Draft, Limits }
 import ./grid { Grid }
 import ./samples { Design, Side, Sketch, diagonal, drawn }
 import ./screen { after, render, type_into }
@@ -129,7 +129,7 @@ test "i shows the instructions, until Esc" {
 test "a merge is previewed, and made only by Enter" {
   grid = drawn("#.#.#. .#.#.# #.#... .#.###")
   preview = after(grid, "m")
-  expect preview.shows("make end 5 like end 1.") and preview.shows("2 changes")
+  expect preview.shows("Suggestion 1 of 4: make end 5 like end 1.") and preview.shows("2 changes")
   expect preview.shows("3 ▌██· ██· [+·") and preview.shows("4 ▌· ██· ██--██")
   expect after(grid, "m\t").shows("make end 5 like end 2.")
   expect after(grid, "m\t\x1b[Z").shows("make end 5 like end 1.")
@@ -168,6 +168,15 @@ test "merging down to the loom's shafts changes no color and no limit" (
   expect merged.study.setup.shafts <= before.limits.shafts
   expect merged.draft().warp == before.warp and merged.draft().weft == before.weft
   expect merged.draft().limits == before.limits
+}
+
+test "a merge of a dyed drawing leaves it dyed, and on the same loom" {
+  grid = drawn("#.#.#. .#.#.# #.#... .#.###")
+  setting_up = "c34\t56\x1b+]>"
+  (before, merged) =
+    (after(grid, setting_up).app.draft(), after(grid, setting_up + "m\r").app.draft())
+  expect merged.grid != grid and merged.warp == before.warp and merged.weft == before.weft
+  expect merged.limits == Limits { shafts: 5, pedals: 7, longest_float: 6 }
 }
 
 test "a suggestion says what it would do to the shafts, the pedals and the floats" {
