@@ -26,6 +26,11 @@ pub fn type_into(draft: Draft, keys: Str, size: (Int, Int) = (80, 24)) -> Outcom
   Outcome { app, frame }
 }
 
+// The top of the cloth preview, which is all that has a background.
+pub fn Outcome.cloth(self) -> List<List<tui.Run>> {
+  @frame.runs()[1..9].map(runs => runs.filter(run => run.style.background is not :usual))
+}
+
 pub data Spot { char: Char, style: Style }
 
 const blank = Spot { char: ' ', style: Style {} }

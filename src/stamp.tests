@@ -64,3 +64,44 @@ test "a block stamped back where it was covers just itself, and changes nothing"
     }
   }
 }
+
+// A plain model of one direction: the motif's thread that lands on each of the drawing's, if any.
+fn laid_out(
+  threads: Size,
+  is_mirrored: Bool,
+  repeats: Bool,
+  origin: Size,
+  room: Size,
+) -> List<Int?> {
+  there = List.filled_by(threads, thread => Int(thread))
+  once = if is_mirrored { there + there.reversed()[1..] } else { there }
+  var landed: List<Int?> = List.filled_by(room, _ => none)
+  if repeats {
+    // A mirrored repeat ends on the thread that the next one starts with.
+    cycle = if is_mirrored and threads > 1 { once.first_items(once.size - 1) } else { once[..] }
+    for at in 0..room { landed[at] = cycle[(at - origin).floor_mod(cycle.size)] }
+  } else {
+    for step, thread in once.first_items(room) { landed[(origin + step) % room] = thread }
+  }
+
+  landed
+}
+
+test "a stamp lands where a plain model lays it out" (
+  motif: Sketch,
+  sketch: Sketch,
+  mirror: Ways,
+  repeat: Ways,
+  place: (u8, u8),
+) {
+  (grid, stamp) = (sketch.grid(), Stamp { motif: motif.grid(), mirror, repeat })
+  origin = Cell { end: place.0 % sketch.ends, pick: place.1 % sketch.picks }
+  ends = laid_out(motif.ends, mirror.across, repeat.across, origin.end, sketch.ends)
+  picks = laid_out(motif.picks, mirror.down, repeat.down, origin.pick, sketch.picks)
+  expected = Grid.new(sketch.ends, sketch.picks, (end, pick) => match (ends[end], picks[pick]) {
+    (some(across), some(down)) => stamp.motif.is_over(across, down)
+    else => grid.is_over(end, pick)
+  })
+
+  expect stamp.pressed_on(grid, origin) == expected
+}
