@@ -3,6 +3,7 @@ import sockets { FakeSignals }
 import system { FakeDisk, FakeEnv, FakeLog, FakeStdin, FakeStdout }
 import tasks
 import unix { FakeTerminal }
+import extra/tui
 
 with Env = FakeEnv { vars: Map(), arguments: ["scarf.json"] },
   Fs, Disk, FileInfo, FileControl = FakeDisk.new(),
@@ -51,6 +52,12 @@ test "just looking makes no file" {
   expect main() == 0 and Fs.files.is_empty()
 }
 
+test "Esc and a quick second key are two keys" {
+  run_as_written()
+  Stdin.after(100ms, "s\x1b q")
+  expect main() == 0 and first_saved_pick() == flipped
+}
+
 test "Ctrl-C saves, but isn't a success" {
   run_as_written()
   Stdin.after(100ms, " \x03")
@@ -73,6 +80,34 @@ test "a drawing that can't be saved is printed at the end" {
   Stdin.after(3s, "q")
   expect main() == 1
   expect Stdout.out.contains("Not saved") and Stdout.out.contains(flipped)
+}
+
+// What the terminal shows after this long.
+fn screen_after(time: Duration) -> Text {
+  _ = tasks.sleep(time)
+  var pane = tui.Pane.new(80, 24, 0)
+  _ = pane.push(Stdout.out)
+  pane.frame(0).text()
+}
+
+test "the warning stays while the disk is full, and goes once the drawing is saved" {
+  run_as_written()
+  Fs.free_bytes = 0
+  Stdin.after(100ms, " ")
+  Stdin.after(10s, "q")
+
+  // With room again, either the next autosave does it, or Ctrl-S does it sooner.
+  (keys, time) = each(("l", 1s), ("\x13", 200ms))
+  Stdin.after(3600ms, keys)
+  (exit_code, _) = tasks.all(
+    () => main(),
+    () => {
+      expect screen_after(3500ms).contains("Not saved")
+      Fs.free_bytes = 1_000_000
+      expect not screen_after(time).contains("Not saved") and first_saved_pick() == flipped
+    },
+  )
+  expect exit_code == 0
 }
 
 test "a file that isn't a draft is left alone" {

@@ -1,3 +1,4 @@
+import random
 import ./draft { Draft, Limits }
 import ./grid { Grid }
 import ./samples { Design, Side, Sketch, diagonal, drawn }
@@ -6,6 +7,16 @@ import ./walk
 
 test "Space flips the cell under the cursor, which wraps round the edges" {
   expect after(drawn("... ..."), "\x1b[D\x1b[A ").app.grid() == drawn("... ..#")
+}
+
+test "Home, End, Page Up and Page Down move by ten" {
+  expect after(diagonal(25), "\x1b[F\x1b[6~\x1b[6~").app.cursor == Cell { end: 10, pick: 20 }
+  expect after(diagonal(25), "\x1b[H\x1b[5~").app.cursor == Cell { end: 15, pick: 15 }
+}
+
+test "the cursor moves while dyeing, and while a merge is previewed" {
+  expect after(diagonal(3), "c3ll").shows("end 1 is madder")
+  expect after(diagonal(3), "mj").app.cursor.pick == 2
 }
 
 test "a shifted move drags the paint along" {
@@ -105,6 +116,64 @@ test "whatever keys are pressed, it can all be undone" (sketch: Sketch, choices:
 
   for _ in choices { app.undo() }
   expect app.draft() == first
+}
+
+test "u and U work with a stamp in hand, and while dyeing" {
+  keys = each("sl ", "c3")
+  (first, edited) = (after(diagonal(3), "").app.draft(), after(diagonal(3), keys).app.draft())
+  expect edited != first and after(diagonal(3), keys + "u").app.draft() == first
+  expect after(diagonal(3), keys + "uU").app.draft() == edited
+}
+
+// Whether the merge on the screen, if there's one, was worked out from the draft as it is now.
+fn App.has_fresh_merge(self) -> Bool {
+  :merging(review) = @mode else return true
+  var expected = copy @draft()
+  for cell in review.changes {
+    expected.paint(cell, not @grid().is_over(cell.end, cell.pick))
+  }
+
+  review.outcome.draft == expected
+}
+
+test "whatever keys are pressed, u and U step through the drafts one at a time" (
+  design: Design,
+  seed: u32,
+) {
+  var app = App.new(design.draft()), session = ui.Session.new((12, 6)), rng = random.new(seed)
+  var drafts: List<Draft> = [design.draft()], at = 0
+  for _ in 0..40 {
+    if session.has_quit() { session = ui.Session.new((12, 6)) }  // It would ignore the other keys.
+    _ = render(edit session, edit app)
+    events = session.active_events()
+    event = events[rng.below(events.size)]
+    session.send_event(event)
+    _ = render(edit session, edit app)
+    if event is :key(:char('u'), _) {
+      at = max(at - 1, 0)
+    } else if event is :key(:char('U'), _) {
+      at = min(at + 1, drafts.size - 1)
+    } else if app.draft() != drafts[at] {
+      at += 1
+      drafts.truncate(at)
+      drafts.push(app.draft())
+    }
+
+    expect app.draft() == drafts[at] and app.has_fresh_merge()
+  }
+
+  for earlier in reverse drafts[..at] {
+    app.undo()
+    expect app.draft() == earlier
+  }
+}
+
+test "no key leaves a merge on the screen that was for another drawing" {
+  var session = ui.Session.new((12, 6)), app = after(diagonal(6), "l m").app
+  _ = render(edit session, edit app)
+  session.send_event(each(session.active_events()))
+  _ = render(edit session, edit app)
+  expect app.has_fresh_merge()
 }
 
 test "a stripe is typed in and repeated" {
