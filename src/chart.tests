@@ -159,3 +159,8 @@ test "the ends that would change are yellow, and those that they'd match are cya
   expect chart.ends.map(end => chart.color(Cell { end, pick: 0 }))
     == [:cyan, :usual, :cyan, :usual, :yellow, :usual]
 }
+
+test "a wide drawing is shown whole, with its tie-up, if the screen has room" {
+  chart = after(Grid.new(50, 8, (end, pick) => end % 8 == pick), "", Terminal.wide.size).chart()
+  expect chart.ends.size == 50 and chart.raises(7, 7) == true
+}

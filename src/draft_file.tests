@@ -175,3 +175,11 @@ test "a file that was written by hand is left as it is until the drawing changes
   file.save(numbered(2))
   expect draft_on_disk() == numbered(2)
 }
+
+test "saves that keep failing don't pile up in memory" {
+  var file = DraftFile.open("scarf.json")
+  file.save(numbered(1))
+  Fs.free_bytes = 0
+  for version in [2, 3, 0] { expect file.save(numbered(version)) fails io.Error { .. } }
+  expect file.our_contents.size == 2
+}
