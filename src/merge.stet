@@ -4,12 +4,27 @@ import ./grid { Cell, Grid, Thread }
 // Every end that's like `source` becomes like `model`, which changes `cost` cells.
 pub data Merge { source: Size, model: Size, cost: Int }
 
+spec fn Merge.joins_two_shafts(self, grid: Grid) -> Bool {
+  @source < grid.ends() and @model < grid.ends() and grid.columns[@source] != grid.columns[@model]
+}
+
 // The ends that have one column, and so share a shaft.
 data Shaft { first_end: Size, ends: Int }
 
 fn shafts_of(grid: Grid) -> List<Shaft> {
+  claim every shaft in result { shaft.first_end < grid.ends() }
+  claim every a in result {
+    every b in result {
+      if a.first_end != b.first_end { grid.columns[a.first_end] != grid.columns[b.first_end] }
+    }
+  }
+
   var shafts = Map<Thread, Shaft>()
   for end, column in grid.columns {
+    invariant every key, shaft in shafts {
+      shaft.first_end < grid.ends() and grid.columns[shaft.first_end] == key
+    }
+
     shafts.get_or_insert(column, Shaft { first_end: end, ends: 0 }).ends += 1
   }
 
@@ -29,9 +44,13 @@ fn distance(a: [Bool], b: [Bool]) -> Int {
 
 // Suggests merging each shaft into those that are most like it. The fewest changes come first.
 pub fn suggest(grid: Grid) -> List<Merge> {
+  claim every merge in result { merge.joins_two_shafts(grid) }
+
   shafts = shafts_of(grid)
   var merges = List<Merge>()
   for shaft in shafts {
+    invariant every merge in merges { merge.joins_two_shafts(grid) }
+
     source = shaft.first_end
     choices = shafts.filter(other => other.first_end != source).map(other => {
       model = other.first_end
@@ -63,8 +82,7 @@ pub fn Merge.propose(self, grid: Grid) -> Proposal {
   claim lists_the_differences(result.changes, grid, result.merged)
 
   // **A shaft is freed.** The source's column is gone, and no new column has come.
-  claim not result.merged.columns.has(grid.columns[@source])
-  claim every column in result.merged.columns { grid.columns.has(column) }
+  claim @frees_its_shaft(grid, result.merged)
 
   // **The other shafts are left alone.**
   claim every end, column in grid.columns {
@@ -73,6 +91,12 @@ pub fn Merge.propose(self, grid: Grid) -> Proposal {
 
   merged = grid.replace_column(@source, @model)
   Proposal { changes: differences(grid, merged), merged }
+}
+
+pub spec fn Merge.frees_its_shaft(self, before: Grid, after: Grid) -> Bool {
+  @source < before.ends()
+    and not after.columns.has(before.columns[@source])
+    and (every column in after.columns { before.columns.has(column) })
 }
 
 spec fn differs_at(before: Grid, after: Grid, cell: Cell) -> Bool {
