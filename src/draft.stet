@@ -120,6 +120,8 @@ pub fn Study.new(draft: Draft) -> Study {
   claim result.surplus_pedals.size == max(result.setup.pedals() - draft.limits.pedals, 0)
 
   loom = Setup.new(draft.grid)
+
+  // No shaft or pedal is idle, so `surplus` sees every one of them.
   prove setup.uses_all_of(loom.threading, loom.shafts)
   prove setup.uses_all_of(loom.pedaling, loom.pedals())
   Study {
