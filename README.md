@@ -32,13 +32,31 @@ Proved, for every drawing:
   shafts, and no shaft or pedal is idle.
 - The list of long floats has every float that's too long, along ends and picks, on either face and
   across the edge of the repeat, and every thread that's never woven in. It has nothing else.
+- The setup and the floats that the editor holds are always those of the drawing as it is now, under
+  your own limit on floats.
+- As many shafts, and as many pedals, are picked out for a `!` as your loom is short of, and they're
+  the least used.
 - The cells listed for a merge are exactly those in which the merged drawing differs. The merge gets
-  rid of one shaft's column, brings in no new one, and leaves the other shafts' ends alone.
+  rid of one shaft's column, brings in no new one, and leaves the other shafts' ends alone. It changes
+  no color and none of the loom's limits. Taking it gives just that merged draft.
+- Pressing a stamp leaves every cell as its preview worked it out, and changes no color or limit.
+- Every edit keeps the draft that it replaces. Undo brings back exactly that draft, and redo the one
+  that was undone.
+
+The proofs stop at those results. They don't cover the keys, the screen, the printed words or the file.
 
 Only tested:
-- Putting those results on the screen and on paper. Tests weave by the printed words and compare that
-  with the drawing, and compare the marks on the screen with what a merge or a stamp then does.
-- That the first suggestion changes the fewest cells, and which threads get a `!`.
-- Painting, stamps, colors, the cloth preview, undo and saving.
+- The screen. Tests read the chart back by its rulers, scrolled and at several sizes, and weave by the
+  plotted threading, tie-up and pedaling. They compare the signs for floats and each `!` with plain
+  models, and the marks for a merge or a stamp, and the count of changes out of sight, with what Enter
+  or Space then does.
+- The printed sheet. Tests weave and wind colors by its words, and compare its floats with a plain model.
+- That there's a suggestion whenever there are two shafts, that the first changes the fewest cells, and
+  that the one on the screen is for the drawing as it is now.
+- Which shaft or pedal gets the `!` in a tie, and the order in which they're numbered.
+- Where a stamp lands, painting, colors, the cloth preview, and which key does what.
+- Saving. Tests save many times in a session, beside another writer, with each of the disk's calls
+  failing in turn, and through a power cut. That disk is a simulated one. A change that another program
+  makes in the instant before a save lands isn't noticed.
 
-Indexes and arithmetic that aren't proved safe are checked at run time.
+Indexes, arithmetic and `require` lines that aren't proved safe are checked at run time.
