@@ -27,8 +27,9 @@ is a row. A *float* is a stretch where a thread passes others without being wove
 - A new loom has 4 shafts and 6 pedals. A drawing that needs more is still set up in full, and its
   instructions begin with a warning.
 - The `!` goes to the threads of the least used shafts or pedals, and to the later ones in a tie.
-- A merge makes all of the ends on one shaft like those of another, and changes no color. Each shaft
-  is offered its nearest, with all ties. Suggestions keep coming until the shafts fit the loom.
+- A merge makes all of the ends on one shaft like those of another, and changes no color or limit.
+  Each shaft is offered its nearest, with all ties. Suggestions keep coming until the shafts fit the
+  loom.
 - A mirrored stamp doesn't double the thread that it turns on. A single stamp carries on over the edge
   of the drawing, and is cut off where it would meet itself. Repeats spread both ways from the cursor,
   with a warning if they don't come out even.
