@@ -134,6 +134,12 @@ test "changes that something else made aren't written over" {
   expect run_beside_another_writer(" q") == 1 and Fs.files["scarf.json"] == "theirs"
 }
 
+test "a saved drawing that something else then replaces is printed on leaving" {
+  Stdin.after(100ms, " \x13")
+  expect run_beside_another_writer("q") == 1 and Fs.files["scarf.json"] == "theirs"
+  expect Stdout.out.contains(flipped)
+}
+
 test "Ctrl-S does write over them" {
   expect run_beside_another_writer(" \x13q") == 0 and first_saved_pick() == flipped
 }
