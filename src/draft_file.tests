@@ -96,6 +96,32 @@ test "a save is refused just while the file is someone else's" (steps: List<Step
   }
 }
 
+test "once she has drawn anything, a save that doesn't fail has her drawing in the file" (
+  steps: List<Step>,
+) {
+  var file = DraftFile.open("scarf.json"), draft = numbered(1)
+  file.save(draft)
+  for step in steps.first_items(20) {
+    match step {
+      :save(version) => draft = numbered(version)
+      :overwrite(version) => {
+        draft = numbered(version)
+        file.overwrite(draft)
+      }
+      :another_writes => io.save("scarf.json", "theirs")
+      :another_deletes => io.remove("scarf.json")
+    }
+
+    is_theirs = Fs.files.get("scarf.json") is some(found) and found == "theirs"
+    if is_theirs {
+      expect file.save(draft) fails Problem.changed_elsewhere
+    } else {
+      file.save(draft)
+      expect draft_on_disk() == draft
+    }
+  }
+}
+
 // A save makes fewer calls to the disk than this, which the next test checks.
 const calls_in_a_save = 40
 
