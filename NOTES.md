@@ -35,6 +35,7 @@ is a row. A *float* is a stretch where a thread passes others without being wove
   with a warning if they don't come out even.
 - A drawing has at least one end and one pick, and no largest size. Undo lasts for the session.
 - Changes are saved every second, and on leaving. A new file isn't made until something is changed.
-- If something else changes the file, the next save notices, and saving stops until Ctrl-S writes over
-  it. A save that fails is tried again every second, even if the edit has since been undone. A drawing
+- Once something has been edited, the file is checked every second, and on leaving. If it has gone,
+  it's made again. If something else has changed it, saving stops until Ctrl-S writes over it.
+- A save that fails is tried again every second, even if the edit has since been undone. A drawing
   that still can't be saved on leaving is printed instead, and the exit code is 1.

@@ -36,13 +36,15 @@ fn decode(contents: [u8]) -> Draft {
   Draft.from_parts(grid, saved.warp, saved.weft, saved.limits) else fail Problem.bad_colors
 }
 
+type Attempt = not_made | worked | failed
+
 pub type DraftFile {
   path: Path,
   pub readonly draft: Frozen<Draft>,  // as it was last read or saved
 
   // A write can fail after it has replaced the file. So from then until one works, the file may not
   // hold `draft`, and either its old contents or the new ones count as ours.
-  has_write_failed: Bool = false,
+  last_write: Attempt = :not_made,
   our_contents: List<Frozen<List<u8>>>,
 }
 
@@ -58,16 +60,23 @@ pub fn DraftFile.open_existing(path: Path) -> DraftFile {
   DraftFile { path, draft: Frozen.of(decode(contents)), our_contents: [Frozen.of(contents)] }
 }
 
-// Saves the draft if it has changed, unless that would write over someone else's changes.
+// Sees that the file holds the draft, or fails if that would write over someone else's changes. A
+// draft that has only been looked at has no work to lose, so its file is left alone.
 pub fn DraftFile.save(edit self, draft: Draft) {
-  if @has_write_failed or draft != @draft.value { @write(draft, overwrites: false) }
+  needs_writing = draft != @draft.value or match @last_write {
+    :not_made => false
+    :worked => not @is_still_ours()
+    :failed => true
+  }
+
+  if needs_writing { @write(draft, overwrites: false) }
 }
 
 pub fn DraftFile.overwrite(edit self, draft: Draft) { @write(draft, overwrites: true) }
 
 fn DraftFile.write(edit self, draft: Draft, overwrites: Bool) {
   contents = Frozen.of(concat([encode(draft), "\n"]))
-  @has_write_failed = true
+  @last_write = :failed
   path = copy @path
   io.update(path, wait: 2s, f: found => {
     if found is some(theirs) and not (overwrites or theirs == contents.value or @is_ours(theirs)) {
@@ -79,7 +88,12 @@ fn DraftFile.write(edit self, draft: Draft, overwrites: Bool) {
     contents.value
   })
 
-  self = DraftFile { path, draft: Frozen.of(draft), our_contents: [contents] }
+  self = DraftFile { path, draft: Frozen.of(draft), last_write: :worked, our_contents: [contents] }
 }
 
 fn DraftFile.is_ours(self, found: [u8]) -> Bool { @our_contents.any(ours => ours.value == found) }
+
+// If the file can't be read, the write that follows makes it again or says what's wrong.
+fn DraftFile.is_still_ours(self) -> Bool {
+  @is_ours(io.read(@path)) catch _ { false }
+}

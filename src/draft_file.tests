@@ -60,14 +60,14 @@ test "each save of a session reaches the file, even one that undoes the last" {
 type Step = save(Version) | overwrite(Version) | another_writes | another_deletes
 
 test "a save is refused just while the file is someone else's" (steps: List<Step>) {
-  var file = DraftFile.open("scarf.json"), last_saved: Version? = 0
+  var file = DraftFile.open("scarf.json"), has_drawn = false
   var expected: List<u8>? = none, is_theirs = false
   for step in steps.first_items(20) {
     match step {
-      :save(version) if version == last_saved => file.save(numbered(version))
+      :save(0) if not has_drawn => file.save(numbered(0))
       :save(version) if is_theirs => {
         expect file.save(numbered(version)) fails Problem.changed_elsewhere
-        last_saved = none  // Undoing the edit doesn't put her drawing back in the file.
+        has_drawn = true  // Undoing the edit doesn't put her drawing back in the file.
       }
       :save(version) | :overwrite(version) => {
         if step is :save(_) {
@@ -76,7 +76,7 @@ test "a save is refused just while the file is someone else's" (steps: List<Step
           file.overwrite(numbered(version))
         }
 
-        last_saved = version
+        has_drawn = true
         is_theirs = false
         expected = concat([encode(numbered(version)), "\n"])
       }

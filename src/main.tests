@@ -140,6 +140,10 @@ test "a saved drawing that something else then replaces is printed on leaving" {
   expect Stdout.out.contains(flipped)
 }
 
+test "just looking at a file that something else changes is no failure" {
+  expect run_beside_another_writer("q") == 0 and Fs.files["scarf.json"] == "theirs"
+}
+
 test "Ctrl-S does write over them" {
   expect run_beside_another_writer(" \x13q") == 0 and first_saved_pick() == flipped
 }
