@@ -144,6 +144,10 @@ test "just looking at a file that something else changes is no failure" {
   expect run_beside_another_writer("q") == 0 and Fs.files["scarf.json"] == "theirs"
 }
 
+test "a Ctrl-S that's pressed out of habit, before any warning, spares another's changes" {
+  expect run_beside_another_writer(" \x13q") == 1 and Fs.files["scarf.json"] == "theirs"
+}
+
 test "Ctrl-S does write over them" {
   expect run_beside_another_writer(" \x13q") == 0 and first_saved_pick() == flipped
 }
