@@ -158,6 +158,60 @@ test "a Ctrl-S that fails isn't forgotten, though nothing was edited" {
   expect Stdout.out.contains(`"##..##..##.."`)
 }
 
+table Happening   | keys: Str {
+  edit_a_cell     | " "
+  undo            | "u"
+  ctrl_s          | "\x13"
+  another_writes  | ""
+  another_deletes | ""
+  nothing         | ""
+}
+
+test "another's file is written over just by a Ctrl-S that answers the warning on the screen" (
+  happenings: [Happening; 8],
+) {
+  run_as_written()
+
+  // Each takes 400 ms. No autosave falls between the look at the screen and the key.
+  for at, happening in happenings {
+    if not happening.keys.is_empty() { Stdin.after(400ms * (at + 1) - 100ms, happening.keys) }
+  }
+
+  Stdin.after(3500ms, "q")
+  (_, is_theirs_at_last) = tasks.all(
+    () => main(),
+    () => {
+      var is_theirs = false
+      for happening in happenings {
+        is_warned =
+          screen_after(250ms).contains("(Ctrl-S to overwrite): something else has changed")
+        match happening {
+          :another_writes => {
+            io.save("scarf.json", "theirs")
+            is_theirs = true
+          }
+          :another_deletes => {
+            io.remove("scarf.json")
+            is_theirs = false
+          }
+          :ctrl_s if is_warned => is_theirs = false
+          else => {}
+        }
+
+        _ = tasks.sleep(150ms)
+        expect is_file_theirs() == is_theirs
+      }
+
+      is_theirs
+    },
+  )
+  expect is_file_theirs() == is_theirs_at_last
+}
+
+fn is_file_theirs() -> Bool {
+  Fs.files.get("scarf.json") is some(found) and found == "theirs"
+}
+
 test "it says so if there's no terminal" {
   Terminal.attached = false
   expect main() == 1 and Log.lines.any(line => line.contains("can't use the terminal"))
