@@ -37,5 +37,6 @@ is a row. A *float* is a stretch where a thread passes others without being wove
 - Changes are saved every second, and on leaving. A new file isn't made until something is changed.
 - Once something has been edited, the file is checked every second, and on leaving. If it has gone,
   it's made again. If something else has changed it, saving stops until Ctrl-S writes over it.
+  Ctrl-S does that only while the warning offers it. At other times it just saves at once.
 - A save that fails is tried again every second, even if the edit has since been undone. A drawing
   that still can't be saved on leaving is printed instead, and the exit code is 1.

@@ -46,6 +46,9 @@ pub type DraftFile {
   // hold `draft`, and either its old contents or the new ones count as ours.
   last_write: Attempt = :not_made,
   our_contents: List<Frozen<List<u8>>>,
+
+  // Whether the last `save` stopped at someone else's changes, so that the weaver has to choose.
+  pub readonly has_conflict: Bool = false,
 }
 
 // A missing file stands for the starter draft, and isn't made until that's changed.
@@ -69,10 +72,16 @@ pub fn DraftFile.save(edit self, draft: Draft) {
     :failed => true
   }
 
-  if needs_writing { @write(draft, overwrites: false) }
+  @has_conflict = false
+  if not needs_writing { return }
+  @write(draft, overwrites: false) catch Problem.changed_elsewhere {
+    @has_conflict = true
+    fail Problem.changed_elsewhere
+  }
 }
 
-pub fn DraftFile.overwrite(edit self, draft: Draft) { @write(draft, overwrites: true) }
+// Writes the draft now, but over someone else's changes only once `save` has reported them.
+pub fn DraftFile.overwrite(edit self, draft: Draft) { @write(draft, overwrites: @has_conflict) }
 
 fn DraftFile.write(edit self, draft: Draft, overwrites: Bool) {
   contents = Frozen.of(concat([encode(draft), "\n"]))

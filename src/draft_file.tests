@@ -61,13 +61,18 @@ type Step = save(Version) | overwrite(Version) | another_writes | another_delete
 
 test "a save is refused just while the file is someone else's" (steps: List<Step>) {
   var file = DraftFile.open("scarf.json"), has_drawn = false
-  var expected: List<u8>? = none, is_theirs = false
+  var expected: List<u8>? = none, is_theirs = false, is_warned = false
   for step in steps.first_items(20) {
     match step {
       :save(0) if not has_drawn => file.save(numbered(0))
       :save(version) if is_theirs => {
         expect file.save(numbered(version)) fails Problem.changed_elsewhere
         has_drawn = true  // Undoing the edit doesn't put her drawing back in the file.
+        is_warned = true
+      }
+      :overwrite(version) if is_theirs and not is_warned => {
+        expect file.overwrite(numbered(version)) fails Problem.changed_elsewhere
+        has_drawn = true
       }
       :save(version) | :overwrite(version) => {
         if step is :save(_) {
@@ -77,6 +82,7 @@ test "a save is refused just while the file is someone else's" (steps: List<Step
         }
 
         has_drawn = true
+        is_warned = false
         is_theirs = false
         expected = concat([encode(numbered(version)), "\n"])
       }

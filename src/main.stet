@@ -38,7 +38,11 @@ fn Session.overwrite(edit self) {
 }
 
 fn Session.show(edit self) {
-  if @save_failure is some(reason) { view.warning("Not saved (Ctrl-S to overwrite): {reason}") }
+  if @save_failure is some(reason) {
+    offer = if @file.has_conflict { " (Ctrl-S to overwrite)" } else { "" }
+    view.warning("Not saved{offer}: {reason}")
+  }
+
   view.show(edit @app)
   if ui.every("save", save_interval) { @save() }
   if ui.is_pressed(:char('s'), mods: :ctrl) { @overwrite() }

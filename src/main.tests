@@ -145,16 +145,22 @@ test "just looking at a file that something else changes is no failure" {
 }
 
 test "a Ctrl-S that's pressed out of habit, before any warning, spares another's changes" {
-  expect run_beside_another_writer(" \x13q") == 1 and Fs.files["scarf.json"] == "theirs"
+  keys = each(" \x13q", "\x13q", " \x13\x13q")
+  expect run_beside_another_writer(keys) == 1 and Fs.files["scarf.json"] == "theirs"
 }
 
-test "Ctrl-S does write over them" {
-  expect run_beside_another_writer(" \x13q") == 0 and first_saved_pick() == flipped
+test "after the warning, Ctrl-S does write over them" {
+  Stdin.after(3500ms, "\x13q")
+  expect run_beside_another_writer(" ") == 0 and first_saved_pick() == flipped
 }
 
 test "a Ctrl-S that fails isn't forgotten, though nothing was edited" {
   Fs.free_bytes = 10
-  expect run_beside_another_writer("\x13q") == 1 and Fs.files["scarf.json"] == "theirs"
+
+  // It's refused before the warning, and meets the full disk after it.
+  Stdin.after(3500ms, "\x13q")
+  expect run_beside_another_writer(each("\x13q", "\x13")) == 1
+    and Fs.files["scarf.json"] == "theirs"
   expect Stdout.out.contains(`"##..##..##.."`)
 }
 
