@@ -64,6 +64,19 @@ test "Ctrl-C saves, but isn't a success" {
   expect main() == 130 and first_saved_pick() == flipped
 }
 
+test "Ctrl-Z saves before it suspends" {
+  run_as_written()
+  Stdin.after(100ms, " " + each("", "?", "i") + "\x1a")
+  Stdin.after(2s, "\x03")
+  _ = tasks.all(
+    () => main(),
+    () => {
+      _ = tasks.sleep(200ms)
+      expect Fs.files.has("scarf.json") and first_saved_pick() == flipped
+    },
+  )
+}
+
 test "SIGTERM saves, and the terminal is put back" {
   run_as_written()
   Stdin.after(100ms, " ")
@@ -150,8 +163,8 @@ test "a Ctrl-S that's pressed out of habit, before any warning, spares another's
 }
 
 test "after the warning, Ctrl-S does write over them" {
-  Stdin.after(3500ms, "\x13q")
-  expect run_beside_another_writer(" ") == 0 and first_saved_pick() == flipped
+  Stdin.after(3500ms, "\x13qq")  // The first q may only close the list of keys.
+  expect run_beside_another_writer(" " + each("", "?", "i")) == 0 and first_saved_pick() == flipped
 }
 
 test "a Ctrl-S that fails isn't forgotten, though nothing was edited" {
