@@ -34,7 +34,8 @@ is a row. A *float* is a stretch where a thread passes others without being wove
   of the drawing, and is cut off where it would meet itself. Repeats spread both ways from the cursor,
   with a warning if they don't come out even.
 - A drawing has at least one end and one pick, and no largest size. Undo lasts for the session.
-- Changes are saved every second, and on leaving. A new file isn't made until something is changed.
+- Changes are saved every second, at Ctrl-Z, and on leaving. A new file isn't made until something is
+  changed, or Ctrl-S is pressed.
 - Once something has been edited, the file is checked every second, and on leaving. If it has gone,
   it's made again. If something else has changed it, saving stops until Ctrl-S writes over it.
   Ctrl-S does that only while the warning offers it. At other times it just saves at once.

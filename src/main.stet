@@ -6,6 +6,7 @@ import io
 import screen_io { ScreenIo }
 import terminal
 import extra/term_ui as ui
+import extra/tui
 import ./app { App }
 import ./draft { Study }
 import ./draft_file { DraftFile }
@@ -45,7 +46,22 @@ fn Session.show(edit self) {
 
   view.show(edit @app)
   if ui.every("save", save_interval) { @save() }
-  if ui.is_pressed(:char('s'), mods: :ctrl) { @overwrite() }
+  ui.intercept_keys(event => @handle_saving_key(event))
+}
+
+// These work even in a dialog. Returns whether the key is used up.
+fn Session.handle_saving_key(edit self, event: tui.Event) -> Bool {
+  match event {
+    :key(:char('s'), :ctrl) => {
+      @overwrite()
+      true
+    }
+    :key(:char('z'), :ctrl) => {
+      @save()  // The key goes on to suspend the program, and the autosave with it.
+      false
+    }
+    else => false
+  }
 }
 
 // Takes over the terminal, runs the view until it ends, and then puts the terminal back.
