@@ -189,6 +189,12 @@ test "colors stay with their threads as others come and go" {
 
 test "w fills the screen with cloth" { expect after(diagonal(2), "w").shows("▀▄".repeat(40)) }
 
+test "the cloth shows a stripe that's dyed at the far side of a wide drawing" {
+  twill = Grid.new(120, 4, (end, pick) => (end - pick).floor_mod(4) < 2)
+  cloth = after(twill, "hhc4" + each("", "\x1bw")).cloth()
+  expect cloth.any(row => row.any(run => run.style.color == Dye.gold.color))
+}
+
 test "i shows the instructions, until Esc" {
   expect after(diagonal(5), "i").shows("Shaft  1  2  3  4  5")
   expect after(diagonal(5), "i").shows("Too many shafts: the loom has 4.")
