@@ -1,10 +1,12 @@
-import ./samples { Sketch }
+import ./samples { Blanket, Sketch }
+import ./screen { type_into }
 
 // The colors that a terminal would show down one column of the frame, two to a row.
 fn colors_down(frame: Frame, column: Size) -> List<tui.Color> {
   frame.runs().flat_map(runs => {
-    (block, style) =
-      runs.flat_map(run => run.text.char_list().map(char => (char, run.style)))[column]
+    spots = runs.flat_map(run => run.text.char_list().map(char => (char, run.style)))
+    (block, style) = spots.get(column) else (' ', Style {})
+    if style.background is :usual { return List<tui.Color>() }  // Only cloth has a background.
     halves: List<tui.Color> = [
       if block is '█' | '▀' { style.color } else { style.background },
       if block is '█' | '▄' { style.color } else { style.background },
@@ -26,4 +28,46 @@ test "every crossing shows the yarn on top" (sketch: Sketch, warp: [Dye; 12], we
       expect color == if grid.is_over(end, pick) { warp[end].color } else { weft[pick].color }
     }
   }
+}
+
+test "wherever the cursor is, the preview is a piece of the cloth round it" (
+  blanket: Blanket,
+  place: (u8, u8),
+  fills_screen: Bool,
+) {
+  // The threads at the cursor have colors of their own, so no other piece can pass for this one.
+  var draft = Draft.new(blanket.grid())
+  cursor = Cell { end: place.0 % blanket.ends, pick: place.1 % blanket.picks }
+  draft.dye(:warp, cursor.end, :madder)
+  draft.dye(:weft, cursor.pick, :gold)
+
+  moves = "l".repeat(cursor.end) + "j".repeat(cursor.pick)
+  frame = type_into(draft, if fills_screen { "w" + moves } else { moves }, (24, 20)).frame
+  shown = List
+    .filled_by(frame.columns, column => colors_down(frame, column))
+    .filter(colors => not colors.is_empty())
+  expect shows_cloth_round(shown, draft, cursor)
+}
+
+fn shows_cloth_round(shown: [List<tui.Color>], draft: Draft, cursor: Cell) -> Bool {
+  for across, colors in shown {
+    for down in 0..colors.size {
+      if is_cloth_from(shown, draft, cursor.end - across, cursor.pick - down) { return true }
+    }
+  }
+
+  false
+}
+
+fn is_cloth_from(shown: [List<tui.Color>], draft: Draft, left: Int, top: Int) -> Bool {
+  for across, colors in shown {
+    for down, color in colors {
+      end = (left + across).floor_mod(draft.grid.ends())
+      pick = (top + down).floor_mod(draft.grid.picks)
+      on_top = if draft.grid.is_over(end, pick) { draft.warp[end] } else { draft.weft[pick] }
+      if color != on_top.color { return false }
+    }
+  }
+
+  true
 }
