@@ -33,6 +33,8 @@ is a row. A *float* is a stretch where a thread passes others without being wove
 - A mirrored stamp doesn't double the thread that it turns on. A single stamp carries on over the edge
   of the drawing, and is cut off where it would meet itself. Repeats spread both ways from the cursor,
   with a warning if they don't come out even.
+- If the repeat is larger than the cloth preview, the preview keeps the cursor in its middle. The
+  cursor also moves while the cloth fills the screen.
 - A drawing has at least one end and one pick, and no largest size. Undo lasts for the session.
 - Changes are saved every second, at Ctrl-Z, and on leaving. A new file isn't made until something is
   changed, or Ctrl-S is pressed.

@@ -14,13 +14,22 @@ fn face_at(draft: Draft, across: Int, down: Int, is_over: fn(Cell) -> Bool) -> F
   Face { is_end, dye: if is_end { draft.warp[end] } else { draft.weft[pick] } }
 }
 
-// Each character holds two crossings. Its ink is the ends, so the weave shows without color too.
-// The crossings come from `is_over`, so that an edit can be seen before it's made.
-pub fn draw(edit frame: Frame, draft: Draft, is_over: fn(Cell) -> Bool) {
+// A repeat that fits stays still, and a larger one slides to keep the cursor in the middle.
+fn first_thread(cursor: Size, threads: Size, room: Int) -> Int {
+  if threads <= room { 0 } else { (cursor - room / 2).floor_mod(threads) }
+}
+
+// Each character holds two crossings. They come from `is_over`, so that an edit can be seen before
+// it's made.
+pub fn draw(edit frame: Frame, draft: Draft, cursor: Cell, is_over: fn(Cell) -> Bool) {
+  left = first_thread(cursor.end, draft.grid.ends(), frame.columns)
+  top = first_thread(cursor.pick, draft.grid.picks, 2 * frame.rows)
   for row in 0..frame.rows {
     for column in 0..frame.columns {
-      upper = face_at(draft, column, 2 * row, is_over)
-      lower = face_at(draft, column, 2 * row + 1, is_over)
+      upper = face_at(draft, left + column, top + 2 * row, is_over)
+      lower = face_at(draft, left + column, top + 2 * row + 1, is_over)
+
+      // The ink is the ends, so the weave shows without color too, except where the weft's changes.
       (block, ink, paper) = if upper == lower {
         (if upper.is_end { "█" } else { " " }, upper, lower)
       } else if lower.is_end {

@@ -20,7 +20,12 @@ test "every crossing shows the yarn on top" (sketch: Sketch, warp: [Dye; 12], we
   var draft = Draft.new(grid), frame = Frame.new((14, 7))
   for end in 0..grid.ends() { draft.dye(:warp, end, warp[end]) }
   for pick in 0..grid.picks { draft.dye(:weft, pick, weft[pick]) }
-  draw(edit frame, draft, cell => grid.is_over(cell.end, cell.pick))
+  draw(
+    edit frame,
+    draft,
+    Cell { end: sketch.ends - 1, pick: sketch.picks - 1 },
+    cell => grid.is_over(cell.end, cell.pick),
+  )
 
   for column in 0..frame.columns {
     for down, color in colors_down(frame, column) {

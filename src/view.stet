@@ -34,7 +34,7 @@ pub fn show(edit app: App) {
     :stamping => stamping(edit app)
     :dyeing(axis) => dyeing(edit app, axis)
     :merging(review) => merging(edit app, review.value)
-    :viewing_cloth => cloth_preview(app)
+    :viewing_cloth => viewing_cloth(edit app)
     :reading(page) => ui.scroll_list("sheet", page.value.size, at => ui.text(page.value[at]))
   }
 
@@ -163,6 +163,11 @@ fn palette(app: App, axis: Axis) {
   ui.styled_text(runs, wraps: false)
 }
 
+fn viewing_cloth(edit app: App) {
+  cloth_preview(app)
+  movement_keys(edit app)
+}
+
 fn summary(study: Study) {
   limits = study.draft.limits
   flagged = study.floats.count()
@@ -193,7 +198,9 @@ fn workbench(app: App) {
 }
 
 fn cloth_preview(app: App) {
-  ui.canvas((edit frame) => cloth.draw(edit frame, app.draft(), cell => app.would_be_over(cell)))
+  ui.canvas(
+    (edit frame) => cloth.draw(edit frame, app.draft(), app.cursor, cell => app.would_be_over(cell))
+  )
 }
 
 fn cursor_report(app: App) -> Text {
