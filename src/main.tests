@@ -123,6 +123,15 @@ test "the warning stays while the disk is full, and goes once the drawing is sav
   expect exit_code == 0
 }
 
+test "the warning says what's wrong, even after a long path" {
+  run_as_written()
+  Env.arguments = ["weaving/projects/winter/herringbone-scarf.json"]
+  Stdin.after(100ms, " ")
+  Stdin.after(2s, "q")
+  (_, screen) = tasks.all(() => main(), () => screen_after(1500ms))
+  expect screen.words().list().join(" ").contains("no such file or folder")
+}
+
 test "a file that isn't a draft is left alone" {
   run_as_written()
   Fs.files["scarf.json"] = copy "shopping list".bytes

@@ -335,6 +335,12 @@ test "the end that needs one shaft too many is pointed out" {
   expect after(twill, "l ").frame.text().lines()[15].starts_with("      !    ")
 }
 
+test "a large drawing's counts of floats are shown in full" {
+  stripes = Grid.new(180, 180, (end, pick) => (end + pick) % 12 < 6)
+  expect after(stripes, "++++++]]]]").shows("10800!")
+  expect after(stripes, "m").shows("10350.")
+}
+
 test "every mode can be drawn on a screen of any size" (sketch: Sketch, columns: u8, rows: Side) {
   for keys in ["", "v", "s", "m", "c", "w", "i", "?"] {
     _ = after(sketch.grid(), keys, (Int(columns), 2 * (rows - 1)))
