@@ -1,7 +1,7 @@
 import random
 import ./draft { Draft, Limits }
 import ./grid { Grid }
-import ./samples { Design, Side, Sketch, diagonal, drawn }
+import ./samples { Blanket, Design, Side, Sketch, diagonal, drawn }
 import ./screen { after, render, type_into }
 import ./walk
 
@@ -339,6 +339,17 @@ test "a large drawing's counts of floats are shown in full" {
   stripes = Grid.new(180, 180, (end, pick) => (end + pick) % 12 < 6)
   expect after(stripes, "++++++]]]]").shows("10800!")
   expect after(stripes, "m").shows("10350.")
+}
+
+test "no mode cuts off any of its words on a screen of 80 by 24" (
+  blanket: Blanket,
+  limits: Limits,
+) {
+  var draft = Draft.new(blanket.grid())
+  draft.limits = limits
+  for keys in ["", "n", "v", "s\t\t\tmmmrrr", "m", "c", "w", "i", "?"] {
+    expect not type_into(draft, "hk" + keys).shows("…")
+  }
 }
 
 test "every mode can be drawn on a screen of any size" (sketch: Sketch, columns: u8, rows: Side) {
