@@ -45,11 +45,11 @@ pub fn show(edit app: App) {
   if app.is_showing_help { help.show(edit app.is_showing_help) }
 }
 
-pub fn warning(text: Str) { ui.label(text, style: alarm) }
+pub fn warning(text: Str) { ui.text(text, style: alarm) }
 
 fn painting(edit app: App) {
   workbench(app)
-  ui.label(cursor_report(app))
+  ui.text(cursor_report(app))
   movement_keys(edit app)
   painting_keys(edit app)
   loom_keys(edit app)
@@ -69,7 +69,7 @@ fn painting(edit app: App) {
 
 fn selecting(edit app: App, anchor: Cell) {
   workbench(app)
-  ui.label("Move to the opposite corner of the block.")
+  ui.text("Move to the opposite corner of the block.")
   movement_keys(edit app)
   if ui.is_pressed(:enter, help: "pick it up as a stamp") { app.pick_up(anchor) }
 }
@@ -104,13 +104,13 @@ fn stamp_report(app: App) {
     })
   }
 
-  ui.styled_text(runs, wraps: false)
+  ui.styled_text(runs)
 }
 
 fn merging(edit app: App, review: Review) {
   workbench(app)
-  ui.label(merge_title(app.study.value, review), style: Style { bold: true })
-  ui.label(merge_effects(app.study.value, review))
+  ui.text(merge_title(app.study.value, review), style: Style { bold: true })
+  ui.text(merge_effects(app.study.value, review))
   movement_keys(edit app)
   if ui.is_pressed(:enter, help: "merge") { app.accept_merge(review) }
   if ui.is_pressed(:tab, help: "next suggestion") { app.look_at(review.step(app.draft(), 1)) }
@@ -160,7 +160,7 @@ fn palette(app: App, axis: Axis) {
   }
 
   runs.push(Run { text: "{axis.thread_name} {at + 1} is {app.draft().dye_of(axis, at).name}" })
-  ui.styled_text(runs, wraps: false)
+  ui.styled_text(runs)
 }
 
 fn viewing_cloth(edit app: App) {
@@ -177,7 +177,7 @@ fn summary(study: Study) {
     gauge("Pedals", study.setup.pedals(), limits.pedals),
     reading("Floats over {limits.longest_float}: {flagged}", flagged > 0),
   ]
-  ui.styled_text(runs, wraps: false)
+  ui.styled_text(runs)
 }
 
 fn gauge(title: Str, needed: Size, available: Size) -> Run {
