@@ -36,9 +36,10 @@ Proved, for every drawing:
   your own limit on floats.
 - As many shafts, and as many pedals, are picked out for a `!` as your loom is short of, and they're
   the least used.
-- The cells listed for a merge are exactly those in which the merged drawing differs. The merge gets
-  rid of one shaft's column, brings in no new one, and leaves the other shafts' ends alone. It changes
-  no color and none of the loom's limits. Taking it gives just that merged draft.
+- There's a merge to suggest whenever there are two shafts. The cells listed for it are exactly those
+  in which the merged drawing differs. It frees one shaft, by making its ends like the end that it
+  names, and leaves the other shafts' ends alone. It changes no color and none of the loom's limits.
+  Taking it gives just that merged draft.
 - Pressing a stamp leaves every cell as its preview worked it out, and changes no color or limit.
 - Every edit keeps the draft that it replaces. Undo brings back exactly that draft, and redo the one
   that was undone.
@@ -51,8 +52,8 @@ Only tested:
   models, and the marks for a merge or a stamp, and the count of changes out of sight, with what Enter
   or Space then does.
 - The printed sheet. Tests weave and wind colors by its words, and compare its floats with a plain model.
-- That there's a suggestion whenever there are two shafts, that the first changes the fewest cells, and
-  that the one on the screen is for the drawing as it is now.
+- That the first suggestion changes the fewest cells, and that the one on the screen is for the drawing
+  as it is now.
 - Which shaft or pedal gets the `!` in a tie, and the order in which they're numbered.
 - Where a stamp lands, painting, colors, the cloth preview, and which key does what.
 - Saving. Tests save many times in a session, beside another writer, with each of the disk's calls

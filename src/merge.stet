@@ -8,6 +8,10 @@ spec fn Merge.joins_two_shafts(self, grid: Grid) -> Bool {
   @source < grid.ends() and @model < grid.ends() and grid.columns[@source] != grid.columns[@model]
 }
 
+pub spec fn needs_one_shaft(grid: Grid) -> Bool {
+  every column in grid.columns { column == grid.columns[0] }
+}
+
 // The ends that have one column, and so share a shaft.
 data Shaft { first_end: Size, ends: Int }
 
@@ -19,8 +23,13 @@ fn shafts_of(grid: Grid) -> List<Shaft> {
     }
   }
 
+  claim every column in grid.columns {
+    any shaft in result { grid.columns[shaft.first_end] == column }
+  }
+
   var shafts = Map<Thread, Shaft>()
   for end, column in grid.columns {
+    invariant every earlier in 0..end { shafts.has(grid.columns[earlier]) }
     invariant every key, shaft in shafts {
       shaft.first_end < grid.ends() and grid.columns[shaft.first_end] == key
     }
@@ -45,10 +54,12 @@ fn distance(a: [Bool], b: [Bool]) -> Int {
 // Suggests merging each shaft into those that are most like it. The fewest changes come first.
 pub fn suggest(grid: Grid) -> List<Merge> {
   claim every merge in result { merge.joins_two_shafts(grid) }
+  claim result.is_empty() == needs_one_shaft(grid)
 
   shafts = shafts_of(grid)
   var merges = List<Merge>()
-  for shaft in shafts {
+  for at, shaft in shafts {
+    invariant at == 0 or needs_one_shaft(grid) or not merges.is_empty()
     invariant every merge in merges { merge.joins_two_shafts(grid) }
 
     source = shaft.first_end
@@ -84,10 +95,8 @@ pub fn Merge.propose(self, grid: Grid) -> Proposal {
   // **A shaft is freed.** The source's column is gone, and no new column has come.
   claim @frees_its_shaft(grid, result.merged)
 
-  // **The other shafts are left alone.**
-  claim every end, column in grid.columns {
-    column == grid.columns[@source] or result.merged.columns[end] == column
-  }
+  // **As named.** The source's ends become like the model, and the other shafts are left alone.
+  claim @does_as_named(grid, result.merged)
 
   merged = grid.replace_column(@source, @model)
   Proposal { changes: differences(grid, merged), merged }
@@ -97,6 +106,13 @@ pub spec fn Merge.frees_its_shaft(self, before: Grid, after: Grid) -> Bool {
   @source < before.ends()
     and not after.columns.has(before.columns[@source])
     and (every column in after.columns { before.columns.has(column) })
+}
+
+pub spec fn Merge.does_as_named(self, before: Grid, after: Grid) -> Bool {
+  @joins_two_shafts(before) and every end, column in before.columns {
+    after.columns.get(end)
+      == some(if column == before.columns[@source] { before.columns[@model] } else { column })
+  }
 }
 
 spec fn differs_at(before: Grid, after: Grid, cell: Cell) -> Bool {

@@ -10,17 +10,18 @@ pub type Review {
   pub readonly outcome: Study,
 }
 
-// **Only the marked cells change,** and the shaft that's named is freed. The colors and the loom's
-// limits stay as they are.
+// **Only the marked cells change,** and the shaft that's named is freed, by making its ends like
+// the end that's named. The colors and the loom's limits stay as they are.
 pub spec fn Review.is_true_to(self, draft: Draft) -> Bool {
   @outcome.draft.has_colors_and_limits_of(draft)
     and merge.lists_the_differences(@changes, draft.grid, @outcome.draft.grid)
     and @merges.get(@at) is some(shown)
     and shown.frees_its_shaft(draft.grid, @outcome.draft.grid)
+    and shown.does_as_named(draft.grid, @outcome.draft.grid)
 }
 
-// Returns none if there's only one shaft.
 pub fn Review.start(draft: Draft) -> Review? {
+  claim (result is none) == merge.needs_one_shaft(draft.grid)
   claim if result is some(review) { review.is_true_to(draft) }
 
   merges = merge.suggest(draft.grid)
