@@ -112,6 +112,10 @@ pub type Study {
   claim @setup == Setup.new(@draft.grid)
   claim @floats == LongFloats.new(@draft.grid, @draft.limits.longest_float)
 
+  // **The rarest are blamed.** No surplus shaft or pedal has more threads than one that's kept.
+  claim setup.are_least_used(@surplus_shafts, @setup.threading)
+  claim setup.are_least_used(@surplus_pedals, @setup.pedaling)
+
 pub fn Study.new(draft: Draft) -> Study {
   claim result.draft == draft
 

@@ -57,12 +57,7 @@ pub fn surplus(parts: [Size], available: Size) -> Set<Size> {
     if uses_all_of(parts, needed) { result.size == max(needed - available, 0) }
   }
 
-  claim every part in result { parts.has(part) }
-  claim every lacking in result {
-    every part in parts {
-      result.has(part) or parts.count(each => each == lacking) <= parts.count(each => each == part)
-    }
-  }
+  claim are_least_used(result, parts)
 
   var threads = Map<Size, Int>()
   for at, part in parts {
@@ -98,6 +93,14 @@ pub fn surplus(parts: [Size], available: Size) -> Set<Size> {
   }
 
   Set.of(left_over)
+}
+
+pub spec fn are_least_used(blamed: Set<Size>, parts: [Size]) -> Bool {
+  (every part in blamed { parts.has(part) }) and every lacking in blamed {
+    every part in parts {
+      blamed.has(part) or parts.count(each => each == lacking) <= parts.count(each => each == part)
+    }
+  }
 }
 
 // Whether the numbers in `parts` are just those below `count`.
