@@ -40,6 +40,17 @@ pub type App {
         and is_pushed(old @study.draft, old @undone, @undone))
   }
 
+  // **What's undone can be redone,** until a new edit. Nothing else is ever there to redo.
+  claim every method except [switch_to] {
+    if @earlier == old @earlier {
+      @undone == old @undone
+    } else if is_pushed(old @study.draft, old @earlier, @earlier) {
+      @undone.value.is_empty() or is_pushed(@study.draft, @undone, old @undone)
+    } else {
+      is_pushed(old @study.draft, old @undone, @undone)
+    }
+  }
+
 // Whether `longer` is `shorter` with this draft after it.
 spec fn is_pushed(draft: Draft, shorter: Versions, longer: Versions) -> Bool {
   longer.value.size == shorter.value.size + 1
