@@ -31,7 +31,8 @@ Proved, for every drawing:
   top. Two ends share a shaft just when their columns are the same, no two pedals raise the same
   shafts, and no shaft or pedal is idle.
 - The list of long floats has every float that's too long, along ends and picks, on either face and
-  across the edge of the repeat, and every thread that's never woven in. It has nothing else.
+  across the edge of the repeat, and every thread that's never woven in. It has each once, and nothing
+  else.
 - The setup and the floats that the editor holds are always those of the drawing as it is now, under
   your own limit on floats.
 - As many shafts, and as many pedals, are picked out for a `!` as your loom is short of, and they're

@@ -72,6 +72,7 @@ spec fn is_rightly_flagged(thread: [Bool], allowed: Int, flagged: [Float]) -> Bo
   if is_woven_in(thread) {
     has_no_false_alarm(thread, allowed, flagged)
       and misses_none(thread, allowed, flagged, thread.size)
+      and flagged.all_distinct(float => float.start)
   } else {
     flagged is [float] and float.start == 0 and float.length == thread.size and float.is_endless
   }
@@ -89,6 +90,8 @@ fn long_floats(thread: [Bool], allowed: Size) -> List<Float> {
   for start in 0..thread.size {
     invariant has_no_false_alarm(thread, allowed, found)
     invariant misses_none(thread, allowed, found, start)
+    invariant found.all_distinct(float => float.start)
+    invariant every float in found { float.start < start }
 
     previous = if start == 0 { thread.size - 1 } else { start - 1 }
     if thread[previous] == thread[start] { continue }
