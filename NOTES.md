@@ -4,6 +4,14 @@ A lengthwise thread is an *end*, and is a column of the drawing. A crosswise thr
 is a row. A *float* is a stretch where a thread passes others without being woven in.
 
 ## Open questions
+- May the program write a second file, to rescue a drawing? One that can't be saved on leaving is
+  printed, so it's lost if she leaves by closing the terminal. That's an exception to rule 6. A rescue
+  file would often keep it, but the program may now touch only the file that she names.
+- Is it enough to take turns with other `loom` windows? Any other program's change is written over if it
+  lands in the instant between a save's check and its write. That's the other exception to rule 6.
+  Saving each version under a new name would avoid it.
+- Should the threads that the loom has no shaft or pedal for be listed? They get a `!` on the chart, so
+  in a large drawing she scrolls to find them. A key could go to each, or the sheet could name them.
 - Does a float on the back of the cloth count as passing "over" other threads? It snags just the
   same, so floats on both faces are flagged.
 - How many threads are "too many"? The weaver sets the longest float that she allows. It starts at 5.

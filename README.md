@@ -51,14 +51,16 @@ Only tested:
 - The screen. Tests read the chart back by its rulers, scrolled and at several sizes, and weave by the
   plotted threading, tie-up and pedaling. They compare the signs for floats and each `!` with plain
   models, and the marks for a merge or a stamp, and the count of changes out of sight, with what Enter
-  or Space then does.
+  or Space then does. They check that no words are cut off at 80 by 24.
 - The printed sheet. Tests weave and wind colors by its words, and compare its floats with a plain model.
 - That the first suggestion changes the fewest cells, and that the one on the screen is for the drawing
   as it is now.
 - Which shaft or pedal gets the `!` in a tie, and the order in which they're numbered.
 - Where a stamp lands, painting, colors, the cloth preview, and which key does what.
 - Saving. Tests save many times in a session, beside another writer, with each of the disk's calls
-  failing in turn, and through a power cut. That disk is a simulated one. A change that another program
-  makes in the instant before a save lands isn't noticed.
+  failing in turn, and through a power cut. That disk is a simulated one. They check that a save that
+  doesn't fail has the drawing in the file, and that another's file is written over only by a Ctrl-S
+  that answers the warning. A change that another program makes in the instant before a save lands
+  isn't noticed.
 
 Indexes, arithmetic and `require` lines that aren't proved safe are checked at run time.
