@@ -4,19 +4,7 @@ A lengthwise thread is an *end*, and is a column of the drawing. A crosswise thr
 is a row. A *float* is a stretch where a thread passes others without being woven in.
 
 ## Open questions
-- May the program write a second file, to rescue a drawing? One that can't be saved on leaving is
-  printed, so it's lost if she leaves by closing the terminal. That's an exception to rule 6. A rescue
-  file would often keep it, but the program may now touch only the file that she names.
-- Is it enough to take turns with other `loom` windows? Any other program's change is written over if it
-  lands in the instant between a save's check and its write. That's the other exception to rule 6.
-  Saving each version under a new name would avoid it.
-- Should the threads that the loom has no shaft or pedal for be listed? They get a `!` on the chart, so
-  in a large drawing she scrolls to find them. A key could go to each, or the sheet could name them.
-- Does a float on the back of the cloth count as passing "over" other threads? It snags just the
-  same, so floats on both faces are flagged.
-- How many threads are "too many"? The weaver sets the longest float that she allows. It starts at 5.
-- Does a pick that raises no shaft need a pedal? It gets one that's tied to nothing, so that every
-  pick has its place in the pedaling. Such a pick is always flagged, as it's never woven in.
+None.
 
 ## Rules that must always hold
 1. If I thread and pedal the loom as printed, I get exactly the cloth that I drew.
@@ -28,19 +16,31 @@ is a row. A *float* is a stretch where a thread passes others without being wove
 5. A stamp paints just what its preview showed.
 6. I don't lose my work: I can undo any edit, what I saved comes back the same, and a file that
    isn't my drawing is never written over unasked.
+7. However I leave, my edited drawing is in my file or in a rescue file, so long as either can be
+   written.
+8. A rescue never writes over any file, even if two windows close at once.
+9. The instructions name, and `b` and `B` visit, just the threads that have a `!`.
 
 ## Other rules
 - Pedals raise shafts (a rising shed), and each pick takes one pedal. Shafts are numbered as their
   columns first appear from the left, and pedals as their rows first appear from the top.
+- A pick that raises no shaft gets a pedal that's tied to nothing. It's always flagged, as it's never
+  woven in.
+- Floats on the back of the cloth count too. The weaver sets the longest float, and it starts at 5.
 - A new loom has 4 shafts and 6 pedals. A drawing that needs more is still set up in full, and its
   instructions begin with a warning.
 - The `!` goes to the threads of the least used shafts or pedals, and to the later ones in a tie.
+  The instructions list them in rising order below each warning, in lines of at most 78 characters.
+- While painting, `b` goes right to the next end with a `!`, on the same pick, and `B` goes down to the
+  next such pick, on the same end. Both go round the edge, and do nothing if there's no such thread.
 - A merge makes all of the ends on one shaft like those of another, and changes no color or limit.
   Each shaft is offered its nearest, with all ties. Suggestions keep coming until the shafts fit the
   loom.
 - A mirrored stamp doesn't double the thread that it turns on. A single stamp carries on over the edge
   of the drawing, and is cut off where it would meet itself. Repeats spread both ways from the cursor,
   with a warning if they don't come out even.
+- The rosepath stamp is a whole repeat of 8 by 8, threaded and pedaled 1 2 3 4 1 4 3 2.
+- Without color, the cloth preview has ink just where an end is on top, whatever the yarns' colors.
 - If the repeat is larger than the cloth preview, the preview keeps the cursor in its middle. The
   cursor also moves while the cloth fills the screen.
 - A drawing has at least one end and one pick, and no largest size. Undo lasts for the session.
@@ -49,5 +49,10 @@ is a row. A *float* is a stretch where a thread passes others without being wove
 - Once something has been edited, the file is checked every second, and on leaving. If it has gone,
   it's made again. If something else has changed it, saving stops until Ctrl-S writes over it.
   Ctrl-S does that only while the warning offers it. At other times it just saves at once.
-- A save that fails is tried again every second, even if the edit has since been undone. A drawing
-  that still can't be saved on leaving is printed instead, and the exit code is 1.
+- A save that fails is tried again every second, even if the edit has since been undone.
+- If the save on leaving fails, the drawing goes in a new file in `$HOME/loom-rescued`, which is made
+  only then. Its name is the file's own after the lowest free number, as in `1-scarf.json`. The "Not
+  saved" warning names the folder, and the message on leaving gives the path. If the rescue fails too,
+  or HOME isn't set, the drawing is printed instead. Either way the exit code is 1, unless a signal
+  ended the session.
+- Saves take turns with other `loom` windows, and with no other program.
