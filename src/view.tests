@@ -304,6 +304,18 @@ test "repeats that don't come out even are pointed out" {
   expect not after(diagonal(6), "s\trm").shows("seam")
 }
 
+test "the rosepath stamp repeats as rosepath" {
+  keys = "s\t\t\t\trrr"
+  preview = after(diagonal(16), keys)
+  expect preview.shows("rosepath  Mirror: no  Repeat: both ways") and not preview.shows("seam")
+
+  app = after(diagonal(16), keys + " ").app
+  twice: List<Size> = [0, 1, 2, 3, 0, 3, 2, 1, 0, 1, 2, 3, 0, 3, 2, 1]
+  expect app.study.setup.threading == twice and app.study.setup.pedaling == twice
+  expect Grid.new(8, 8, (end, pick) => app.grid().is_over(end, pick))
+    == drawn("##..#..# #..###.. ..##.##. .##...## ##..#..# .##...## ..##.##. #..###..")
+}
+
 test "the drawing grows by a stamp at a time" {
   draft = after(diagonal(3), "c345\x1bsep").app.draft()
   expect draft.grid == drawn("#..#. .#..# ..#.. #..#. .#..#")
