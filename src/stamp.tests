@@ -9,6 +9,28 @@ test "the presets take the shafts that weavers know them by" {
   expect Preset.all.map(preset => Setup.new(preset.motif()).shafts) == [2, 4, 4, 2, 4, 5, 4, 1]
 }
 
+// The order of each weave's shafts, and of its pedals, as a pattern book gives them.
+table in_the_book(preset: Preset) -> (Str, Str) {
+  :plain                => ("12", "12")
+  :twill or :warp_twill => ("1234", "1234")
+  :basket               => ("1122", "1122")
+  :rosepath             => ("12341432", "12341432")
+  :satin                => ("12345", "12345")
+  :waffle               => ("123432", "12345432")
+  :blank                => ("1", "1")
+}
+
+test "every preset repeats as the weave that it's named for, across each join" {
+  preset = each(Preset.all)
+  (shafts, pedals) = in_the_book(preset)
+  stamp = Stamp { motif: preset.motif(), repeat: :both }
+  grid = stamp.pressed_on(blank(3 * shafts.size, 3 * pedals.size), corner)
+  setup = Setup.new(grid)
+  expect setup.threading.map(shaft => "{shaft + 1}").join("") == shafts.repeat(3)
+  expect setup.pedaling.map(pedal => "{pedal + 1}").join("") == pedals.repeat(3)
+  expect not Axis.all.any(axis => stamp.leaves_seam(grid, axis))
+}
+
 test "a stamp paints its overs and its unders, and carries on over the edges" {
   stamp = Stamp { motif: drawn("#. ..") }
   expect stamp.pressed_on(drawn(".## ### ###"), corner) == drawn("#.# ..# ###")
