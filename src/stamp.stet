@@ -1,12 +1,13 @@
 // A stamp is a small motif that's pressed onto the drawing, once or in repeats.
 import ./grid { Axis, Cell, Grid }
 
+// Each preset is one whole repeat, so it stops short of the thread that the next one starts with.
 pub table Preset | title: Str     | rows: Str {
   plain          | "plain weave"  | "#. .#"
   twill          | "2/2 twill"    | "##.. .##. ..## #..#"
   warp_twill     | "3/1 twill"    | "###. .### #.## ##.#"
   basket         | "basket weave" | "##.. ##.. ..## ..##"
-  rosepath       | "rosepath"     | "##..# #..## ..##. .##.. ##..#"
+  rosepath       | "rosepath"     | "##..#..# #..###.. ..##.##. .##...## ##..#..# .##...## ..##.##. #..###.."
   satin          | "5-end satin"  | "#.... ..#.. ....# .#... ...#."
   waffle         | "waffle"       | "...#.. ..#.#. .#.#.# #.###. .##### #.###. .#.#.# ..#.#."
   blank          | "blank"        | "."
