@@ -4,6 +4,8 @@ import system { FakeDisk, FakeEnv, FakeLog, FakeStdin, FakeStdout }
 import tasks
 import unix { FakeTerminal }
 import extra/tui
+import ./draft { Draft }
+import ./samples { drawn }
 
 with Env = FakeEnv { vars: Map(), arguments: ["scarf.json"] },
   Fs, Disk, FileInfo, FileControl = FakeDisk.new(),
@@ -240,6 +242,26 @@ fn is_file_theirs() -> Bool {
   Fs.files.get("scarf.json") is some(found) and found == "theirs"
 }
 
+// The lines that `w` shows of a draft, on a terminal with these variables.
+fn cloth_on_terminal(draft: Draft, vars: [(Text, Text)]) -> List<Text> {
+  run_as_written()
+  Env.vars = Map.of_pairs(vars)
+  io.save("scarf.json", draft_file.encode(draft))
+  Stdin.after(100ms, "w")
+  Stdin.after(300ms, "q")
+  (_, screen) = tasks.all(() => main(), () => screen_after(200ms))
+  screen.lines()[1..23].map(line => line.pad_end(80))
+}
+
+test "a striped weft leaves no marks in the cloth without color, and still shows with it" {
+  var twill = Draft.new(drawn("##.. .##. ..## #..#"))
+  for pick in [1, 3] { twill.dye(:weft, pick, :madder) }
+
+  plain = cloth_on_terminal(twill, [("TERM", "xterm-256color"), ("NO_COLOR", "1")])
+  for row, line in plain { expect line.starts_with(["▀█▄ ▀█▄ ", "▄ ▀█▄ ▀█"][row % 2]) }
+  expect cloth_on_terminal(twill, [("TERM", "xterm-256color")])[0].starts_with("▀█▄▀▀█▄▀")
+}
+
 test "it says so if there's no terminal" {
   Terminal.attached = false
   expect main() == 1 and Log.lines.any(line => line.contains("can't use the terminal"))
@@ -251,6 +273,6 @@ test "--print prints the instructions, and needs a file but no terminal" {
   Env.arguments = ["--print", "scarf.json"]
   expect main() == 1 and Stdout.out.is_empty()
 
-  io.save("scarf.json", draft_file.encode(draft.Draft.starter()))
+  io.save("scarf.json", draft_file.encode(Draft.starter()))
   expect main() == 0 and Stdout.out.contains("Pedal 4 raises shafts 1, 4\n")
 }
