@@ -5,7 +5,7 @@ import tasks
 import unix { FakeTerminal }
 import extra/tui
 import ./draft { Draft }
-import ./samples { drawn }
+import ./samples { Design, drawn }
 
 with Env = FakeEnv { vars: Map(), arguments: ["scarf.json"] },
   Fs, Disk, FileInfo, FileControl = FakeDisk.new(),
@@ -242,15 +242,18 @@ fn is_file_theirs() -> Bool {
   Fs.files.get("scarf.json") is some(found) and found == "theirs"
 }
 
-// The lines that `w` shows of a draft, on a terminal with these variables.
-fn cloth_on_terminal(draft: Draft, vars: [(Text, Text)]) -> List<Text> {
+// What a terminal with these variables shows of a draft, after the keys.
+fn screen_of(draft: Draft, keys: Str, vars: [(Text, Text)]) -> Text {
   run_as_written()
   Env.vars = Map.of_pairs(vars)
   io.save("scarf.json", draft_file.encode(draft))
-  Stdin.after(100ms, "w")
+  Stdin.after(100ms, keys)
   Stdin.after(300ms, "q")
-  (_, screen) = tasks.all(() => main(), () => screen_after(200ms))
-  screen.lines()[1..23].map(line => line.pad_end(80))
+  tasks.all(() => main(), () => screen_after(200ms)).1
+}
+
+fn cloth_on_terminal(draft: Draft, vars: [(Text, Text)]) -> List<Text> {
+  screen_of(draft, "w", vars).lines()[1..23].map(line => line.pad_end(80))
 }
 
 test "a striped weft leaves no marks in the cloth without color, and still shows with it" {
@@ -260,6 +263,38 @@ test "a striped weft leaves no marks in the cloth without color, and still shows
   plain = cloth_on_terminal(twill, [("TERM", "xterm-256color"), ("NO_COLOR", "1")])
   for row, line in plain { expect line.starts_with(["▀█▄ ▀█▄ ", "▄ ▀█▄ ▀█"][row % 2]) }
   expect cloth_on_terminal(twill, [("TERM", "xterm-256color")])[0].starts_with("▀█▄▀▀█▄▀")
+}
+
+table Colorless | variable: Str | value: Str {
+  by_choice     | "NO_COLOR"    | "1"
+  by_nature     | "TERM"        | "dumb"
+}
+
+fn Colorless.vars(self) -> List<(Text, Text)> { [("TERM", "xterm-256color"), (@variable, @value)] }
+
+test "without color, the cloth has ink just where an end is on top" (
+  design: Design,
+  colorless: Colorless,
+) {
+  grid = design.draft().grid
+  for row, line in cloth_on_terminal(design.draft(), colorless.vars()) {
+    for column, block in line.char_list() {
+      expect (block is '█' | '▀') == grid.is_over(column % grid.ends(), 2 * row % grid.picks)
+      expect (block is '█' | '▄') == grid.is_over(column % grid.ends(), (2 * row + 1) % grid.picks)
+    }
+  }
+}
+
+test "without color, the yarns change nothing in the chart or the cloth beside it" (
+  design: Design,
+  colorless: Colorless,
+  mode: u8,
+) {
+  dyed = design.draft()
+  var undyed = Draft.new(dyed.grid)
+  undyed.limits = dyed.limits
+  keys = ["l", "vl", "s\tr", "m"][mode % 4]
+  expect screen_of(dyed, keys, colorless.vars()) == screen_of(undyed, keys, colorless.vars())
 }
 
 test "it says so if there's no terminal" {
