@@ -25,6 +25,7 @@ pub type App {
   pub readonly cursor: Cell = Cell { end: 0, pick: 0 },
   pub mode: Mode = :painting,
   pub is_showing_help: Bool = false,
+  pub has_color: Bool = true,  // whether she can see the yarns' colors
   pub stamp: Stamp,
   motifs: List<Motif>,  // the presets, and then the blocks that she has picked up
   chosen_motif: Size = 0,

@@ -21,7 +21,13 @@ fn first_thread(cursor: Size, threads: Size, room: Int) -> Int {
 
 // Each character holds two crossings. They come from `is_over`, so that an edit can be seen before
 // it's made.
-pub fn draw(edit frame: Frame, draft: Draft, cursor: Cell, is_over: fn(Cell) -> Bool) {
+pub fn draw(
+  edit frame: Frame,
+  draft: Draft,
+  cursor: Cell,
+  has_color: Bool,
+  is_over: fn(Cell) -> Bool,
+) {
   left = first_thread(cursor.end, draft.grid.ends(), frame.columns)
   top = first_thread(cursor.pick, draft.grid.picks, 2 * frame.rows)
   for row in 0..frame.rows {
@@ -29,8 +35,9 @@ pub fn draw(edit frame: Frame, draft: Draft, cursor: Cell, is_over: fn(Cell) -> 
       upper = face_at(draft, left + column, top + 2 * row, is_over)
       lower = face_at(draft, left + column, top + 2 * row + 1, is_over)
 
-      // The ink is the ends, so the weave shows without color too, except where the weft's changes.
-      (block, ink, paper) = if upper == lower {
+      // The ink is the ends. Only where color shows is it also the upper of two unlike picks.
+      look_alike = if has_color { upper == lower } else { upper.is_end == lower.is_end }
+      (block, ink, paper) = if look_alike {
         (if upper.is_end { "█" } else { " " }, upper, lower)
       } else if lower.is_end {
         ("▄", lower, upper)

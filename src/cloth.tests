@@ -24,7 +24,8 @@ test "every crossing shows the yarn on top" (sketch: Sketch, warp: [Dye; 12], we
     edit frame,
     draft,
     Cell { end: sketch.ends - 1, pick: sketch.picks - 1 },
-    cell => grid.is_over(cell.end, cell.pick),
+    has_color: true,
+    is_over: cell => grid.is_over(cell.end, cell.pick),
   )
 
   for column in 0..frame.columns {

@@ -199,7 +199,13 @@ fn workbench(app: App) {
 
 fn cloth_preview(app: App) {
   ui.canvas(
-    (edit frame) => cloth.draw(edit frame, app.draft(), app.cursor, cell => app.would_be_over(cell))
+    (edit frame) => cloth.draw(
+      edit frame,
+      app.draft(),
+      app.cursor,
+      app.has_color,
+      cell => app.would_be_over(cell),
+    )
   )
 }
 
