@@ -96,13 +96,13 @@ pub fn draw(edit frame: Frame, app: App) {
 fn mark_surplus(edit frame: Frame, study: Study, layout: Layout) {
   style = Style { color: :red, bold: true }
   for end in layout.ends.first..layout.ends.stop {
-    if study.surplus_shafts.has(study.setup.threading[end]) {
+    if study.blames(:warp, end) {
       frame.put(layout.column_of(end), layout.row_of(layout.picks.stop), "!", style)
     }
   }
 
   for pick in layout.picks.first..layout.picks.stop {
-    if study.surplus_pedals.has(study.setup.pedaling[pick]) {
+    if study.blames(:weft, pick) {
       frame.put(layout.column_of(layout.ends.stop), layout.row_of(pick), "!", style)
     }
   }

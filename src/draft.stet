@@ -136,3 +136,20 @@ pub fn Study.new(draft: Draft) -> Study {
     setup: loom,
   }
 }
+
+// Whether the loom has no shaft for this end, or no pedal for this pick. Such a thread gets a `!`.
+pub fn Study.blames(self, axis: Axis, thread: Size) -> Bool {
+  match axis {
+    :warp => @surplus_shafts.has(@setup.threading[thread])
+    :weft => @surplus_pedals.has(@setup.pedaling[thread])
+  }
+}
+
+pub fn Study.blamed_threads(self, axis: Axis) -> List<Size> {
+  var found = List<Size>()
+  for thread in 0..@draft.grid.threads(axis) {
+    if @blames(axis, thread) { found.push(thread) }
+  }
+
+  found
+}

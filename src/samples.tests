@@ -12,6 +12,11 @@ pub fn drawn(rows: Str) -> Grid {
 // Every end needs a shaft of its own.
 pub fn diagonal(size: Size) -> Grid { Grid.new(size, size, (end, pick) => end == pick) }
 
+// A twill of 200 ends, with one wrong cell in end 150.
+pub fn slipped_twill() -> Grid {
+  Grid.new(200, 12, (end, pick) => ((end - pick).floor_mod(4) < 2) != (end == 149 and pick == 0))
+}
+
 pub type Side = Int where 1 <= it <= 12
 
 // A generated drawing. Its marks are used over and over, so that columns are often the same.

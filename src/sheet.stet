@@ -1,10 +1,14 @@
 // The instructions that the weaver takes to her loom.
+import unicode/wrapping
 import ./draft { Study }
 import ./dye { Dye }
 import ./grid { Axis }
 
 // Threads are listed in blocks of this many, so that she can keep her place.
 const block_size = 12
+
+// The most characters in a line of the threads that the loom has no shaft or pedal for.
+const list_width = 78.0
 
 pub fn lines(study: Study) -> List<Text> {
   var page = overview(study)
@@ -38,9 +42,22 @@ fn overview(study: Study) -> List<Text> {
   var page: List<Text> = [
     "One repeat is {study.draft.grid.dimensions()}, on {shafts} and {pedals}.",
   ]
-  if setup.shafts > limits.shafts { page.push("Too many shafts: the loom has {limits.shafts}.") }
-  if setup.pedals() > limits.pedals { page.push("Too many pedals: the loom has {limits.pedals}.") }
+  if setup.shafts > limits.shafts {
+    page.push("Too many shafts: the loom has {limits.shafts}.")
+    page.extend(thread_list("Ends without a shaft", study.blamed_threads(:warp)))
+  }
+
+  if setup.pedals() > limits.pedals {
+    page.push("Too many pedals: the loom has {limits.pedals}.")
+    page.extend(thread_list("Picks without a pedal", study.blamed_threads(:weft)))
+  }
+
   page
+}
+
+fn thread_list(title: Str, threads: [Size]) -> List<Text> {
+  numbers = threads.map(thread => "{thread + 1}").join(", ")
+  wrapping.at_spaces("{title}: {numbers}", list_width, word => F64(word.size))
 }
 
 // Pairs of lines, in which each thread's number stands above that of its shaft or pedal.

@@ -1,6 +1,7 @@
 import ./draft { Draft }
 import ./grid { Grid }
-import ./samples { Blanket, Design, Sketch, drawn }
+import ./samples { Blanket, Design, Few, Sketch, diagonal, drawn, slipped_twill }
+import ./screen { after, type_into }
 import ./walk
 
 test "a whole sheet" {
@@ -12,6 +13,7 @@ test "a whole sheet" {
   expect lines(Study.new(draft)).join("\n") == """
     One repeat is 4 ends × 3 picks, on 3 shafts and 3 pedals.
     Too many pedals: the loom has 2.
+    Picks without a pedal: 3
 
     THREADING, from the left of the drawing
     End    1  2  3  4
@@ -100,6 +102,66 @@ test "the sheet warns of just what the loom is short of" (design: Design) {
     == (Set.of(draft.grid.columns).size > design.shafts)
   expect page.has("Too many pedals: the loom has {design.pedals}.")
     == (Set.of(draft.grid.lines()).size > design.pedals)
+}
+
+test "each warning is followed by the threads to blame, on the screen too" {
+  reading = type_into(Draft.starter(), " -[[i")
+  warnings: List<Text> = [
+    "Too many shafts: the loom has 3.",
+    "Ends without a shaft: 1, 5, 9",
+    "Too many pedals: the loom has 4.",
+    "Picks without a pedal: 1",
+  ]
+  expect section_of(lines(reading.app.study.value), "One repeat") == warnings
+  expect warnings.all(line => reading.shows(line))
+}
+
+test "one slip in a wide twill is named" {
+  expect section_of(lines(Study.new(Draft.new(slipped_twill()))), "One repeat")
+    == ["Too many shafts: the loom has 4.", "Ends without a shaft: 150"]
+}
+
+test "a long list of threads fills lines of 78 characters, which fit the screen" {
+  reading = after(diagonal(47), "++i")
+  warnings = section_of(lines(reading.app.study.value), "One repeat")
+  expect warnings.join("\n") == """
+    Too many shafts: the loom has 6.
+    Ends without a shaft: 7, 8, 9, 10, 11, 12, 13, 14, 15, 16, 17, 18, 19, 20, 21,
+    22, 23, 24, 25, 26, 27, 28, 29, 30, 31, 32, 33, 34, 35, 36, 37, 38, 39, 40,
+    41, 42, 43, 44, 45, 46, 47
+    Too many pedals: the loom has 6.
+    Picks without a pedal: 7, 8, 9, 10, 11, 12, 13, 14, 15, 16, 17, 18, 19, 20,
+    21, 22, 23, 24, 25, 26, 27, 28, 29, 30, 31, 32, 33, 34, 35, 36, 37, 38, 39,
+    40, 41, 42, 43, 44, 45, 46, 47
+    """
+  expect warnings.all(line => reading.shows(line))
+}
+
+// The threads that are listed after a title, counting from 0.
+fn listed_after(page: [Text], title: Str) -> List<Size> {
+  first = page.find_where(line => line.starts_with(title)) else return []
+  more = page[first + 1..].split_where(line => line.is_empty() or not line[0].is_digit())[0]
+  list = page[first..first + 1 + more.size]
+  expect list.all(line => line.size <= 78) and not numbers(list[0]).is_empty()
+  list.flat_map(line => numbers(line)).map(number => Size(number - 1))
+}
+
+test "the sheet names just the threads that have a ! on the chart" (
+  blanket: Blanket,
+  shafts: Few,
+  pedals: Few,
+) {
+  var draft = Draft.new(blanket.grid())
+  draft.limits.shafts = shafts
+  draft.limits.pedals = pedals
+  chart = type_into(draft, "", (170, 60)).chart()
+  expect chart.ends.size == blanket.ends and chart.picks.size == blanket.picks
+
+  page = lines(Study.new(draft))
+  expect listed_after(page, "Ends without a shaft: ")
+    == chart.ends.filter(end => chart.blames_end(end))
+  expect listed_after(page, "Picks without a pedal: ")
+    == chart.picks.filter(pick => chart.blames_pick(pick))
 }
 
 test "winding yarn by the sheet gives each thread its color" (design: Design) {
