@@ -130,6 +130,17 @@ pub fn App.visit_next(edit self, cells: [Cell]) {
   }
 }
 
+// Goes right to the next end that has a `!`, or down to the next such pick, and round the edge.
+pub fn App.visit_blamed(edit self, axis: Axis) {
+  blamed = @study.blamed_threads(axis)
+  here = @cursor.thread(axis)
+  next = blamed.first_where(thread => thread > here) else blamed.first() else return
+  match axis {
+    :warp => @cursor.end = next
+    :weft => @cursor.pick = next
+  }
+}
+
 pub fn App.is_over_at_cursor(self) -> Bool { @grid().is_over(@cursor.end, @cursor.pick) }
 
 fn App.paint(edit self, is_over: Bool) {

@@ -1,4 +1,5 @@
-// The list of keys and signs, which fits a screen of 80 by 24.
+// The list of keys and signs, which fits a screen of 80 by 24 and leaves the top line free for
+// the warning that the drawing isn't saved.
 import extra/term_ui as ui
 
 const page = """
@@ -11,8 +12,8 @@ const page = """
             Tab motif   m mirror   r repeat   Space press it
             x y flip it   o swap over and under
             e p grow the drawing by one stamp's ends or picks
-  Loom    - + shafts   [ ] pedals   < > longest float
-          n goes to the next long float; m suggests merges
+  Loom    - + shafts  [ ] pedals  < > longest float  m suggests merges
+  Find    the next:  n long float   b end with a !   B pick with a !
   Cloth   c colors the threads; w fills the screen with cloth
   Print   i shows the instructions; to print them: loom --print FILE
   Leave   Esc goes back, q quits. The drawing is saved as you go.

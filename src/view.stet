@@ -258,6 +258,8 @@ fn painting_keys(edit app: App) {
 
 fn loom_keys(edit app: App) {
   if ui.is_pressed(:char('n')) { app.visit_next(app.study.floats.starts()) }
+  if ui.is_pressed(:char('b')) { app.visit_blamed(:warp) }
+  if ui.is_pressed(:char('B')) { app.visit_blamed(:weft) }
   limit_keys(edit app, :shafts, '-', '+')
   limit_keys(edit app, :pedals, '[', ']')
   limit_keys(edit app, :longest_float, '<', '>')

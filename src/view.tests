@@ -1,7 +1,7 @@
 import random
 import ./draft { Draft, Limits }
 import ./grid { Grid }
-import ./samples { Blanket, Design, Side, Sketch, diagonal, drawn }
+import ./samples { Blanket, Design, Few, Side, Sketch, diagonal, drawn, slipped_twill }
 import ./screen { after, render, type_into }
 import ./walk
 
@@ -347,6 +347,58 @@ test "the end that needs one shaft too many is pointed out" {
   expect after(twill, "l ").frame.text().lines()[15].starts_with("      !    ")
 }
 
+test "b goes round the ends that have a !, and B round the picks" {
+  (twill, slip) = (Draft.starter().grid, " -[[")
+  expect ["b", "bb", "bbb"].map(keys => after(twill, slip + keys).app.cursor)
+    == [4, 8, 0].map(end => Cell { end, pick: 0 })
+  expect after(twill, slip + "ljj" + each("B", "BB")).app.cursor == Cell { end: 1, pick: 0 }
+}
+
+test "b brings one slip in a wide twill into sight, and B has nowhere to go" {
+  found = after(slipped_twill(), "b")
+  expect found.app.cursor == Cell { end: 149, pick: 0 }
+  expect found.chart().ends.has(149) and found.chart().blames_end(149)
+  expect after(slipped_twill(), "ljB").app.cursor == Cell { end: 1, pick: 1 }
+}
+
+test "b and B stop at the first ! that the arrows would come to, and have it in sight" (
+  blanket: Blanket,
+  shafts: Few,
+  pedals: Few,
+  place: (u8, u8),
+) {
+  var draft = Draft.new(blanket.grid())
+  draft.limits = Limits { shafts, pedals }
+  whole = type_into(draft, "", (170, 60)).chart()
+  start = Cell { end: place.0 % blanket.ends, pick: place.1 % blanket.picks }
+  moves = "l".repeat(start.end) + "j".repeat(start.pick)
+
+  ends = List.filled_by(blanket.ends, step => (start.end + 1 + step) % blanket.ends)
+  end = ends.first_where(at => whole.blames_end(at))
+  across = type_into(draft, moves + "b")
+  expect across.app.cursor == Cell { ..start, end: end else start.end }
+  if end is some(at) {
+    expect across.chart().ends.has(at) and across.chart().blames_end(at)
+  }
+
+  picks = List.filled_by(blanket.picks, step => (start.pick + 1 + step) % blanket.picks)
+  pick = picks.first_where(at => whole.blames_pick(at))
+  down = type_into(draft, moves + "B")
+  expect down.app.cursor == Cell { ..start, pick: pick else start.pick }
+  if pick is some(at) {
+    expect down.chart().picks.has(at) and down.chart().blames_pick(at)
+  }
+}
+
+test "b and B aren't edits, and work only while painting" {
+  grid = diagonal(7)
+  expect after(grid, " bBu").app.grid() == grid
+  expect after(grid, " ubBU").app.grid() == after(grid, " ").app.grid()
+
+  mode = each("v", "s", "m", "c", "w", "i", "?")
+  expect after(grid, mode + "bB").app.cursor == after(grid, mode).app.cursor
+}
+
 test "a large drawing's counts of floats are shown in full" {
   stripes = Grid.new(180, 180, (end, pick) => (end + pick) % 12 < 6)
   expect after(stripes, "++++++]]]]").shows("10800!")
@@ -373,6 +425,8 @@ test "every mode can be drawn on a screen of any size" (sketch: Sketch, columns:
 test "? lists the keys, and closing the list keeps the stamp in hand" {
   outcome = after(diagonal(4), "s?")
   expect outcome.shows("arrows or h j k l") and outcome.shows("the corner between them.")
+  expect outcome.shows("b end with a !") and outcome.shows("B pick with a !")
+  expect outcome.shows("4 ends × 4 picks  Shafts: 4 of 4")  // The top line isn't covered.
   expect after(diagonal(4), "s?\x1b").app.mode is :stamping
   expect not after(diagonal(4), "s?\x1b").shows("arrows")
 }
