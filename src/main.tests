@@ -164,6 +164,23 @@ test "a saved drawing that something else then replaces is printed on leaving" {
   expect Stdout.out.contains(flipped)
 }
 
+fn set_home() { Env.vars["HOME"] = "home" }
+
+fn rescued(name: Str) -> Draft {
+  DraftFile.open_existing("home/loom-rescued/{name}").draft.value
+}
+
+test "closing the terminal rescues a drawing whose file was replaced" {
+  set_home()
+  Stdin.after(100ms, " \x13")
+  Signals.after(3s, :hup)
+  _ = run_beside_another_writer("l")
+  expect Signals.exit_signal == :hup and Fs.files["scarf.json"] == "theirs"
+  expect Fs.files.has("home/loom-rescued/1-scarf.json")
+  expect sheet.lines(Study.new(rescued("1-scarf.json")))[0]
+    == "One repeat is 12 ends × 12 picks, on 5 shafts and 5 pedals."
+}
+
 test "just looking at a file that something else changes is no failure" {
   expect run_beside_another_writer("q") == 0 and Fs.files["scarf.json"] == "theirs"
 }
