@@ -2,10 +2,11 @@
 import sockets { FakeSignals }
 import system { FakeDisk, FakeEnv, FakeLog, FakeStdin, FakeStdout }
 import tasks
-import unix { FakeTerminal }
+import unix { FakeTerminal, SignalKind }
 import extra/tui
 import ./draft { Draft }
 import ./samples { Design, drawn }
+import ./screen { type_into }
 
 with Env = FakeEnv { vars: Map(), arguments: ["scarf.json"] },
   Fs, Disk, FileInfo, FileControl = FakeDisk.new(),
@@ -257,6 +258,60 @@ test "another's file is written over just by a Ctrl-S that answers the warning o
 
 fn is_file_theirs() -> Bool {
   Fs.files.get("scarf.json") is some(found) and found == "theirs"
+}
+
+type Leaving = q | ctrl_c | signal(Stop)
+
+table Stop        | signal: SignalKind {
+  closed_terminal | :hup
+  terminated      | :term
+  interrupted     | :int
+  aborted         | :quit
+}
+
+fn leave_after(time: Duration, leaving: Leaving) {
+  match leaving {
+    :q => Stdin.after(time, "q")
+    :ctrl_c => Stdin.after(time, "\x03")
+    :signal(stop) => Signals.after(time, stop.signal)
+  }
+}
+
+fn is_in_file(draft: Draft, path: Path) -> Bool {
+  (DraftFile.open_existing(path).draft.value == draft) catch _ { false }
+}
+
+test "however she leaves, her edited drawing is in her file or else in a rescue file" (
+  happenings: [Happening; 5],
+  leaving: Leaving,
+  has_folder: Bool,
+) {
+  run_as_written()
+  set_home()
+  Env.arguments = ["work/scarf.json"]
+  if has_folder { io.make_folders("work") }
+
+  keys = ["c3\x1b"] + happenings.map(happening => happening.keys)
+  for at, typed in keys {
+    if not typed.is_empty() { Stdin.after(100ms + 400ms * at, typed) }
+  }
+
+  leave_after(2400ms, leaving)
+  (exit_code, _) = tasks.all(
+    () => main(),
+    () => for happening in happenings {
+      _ = tasks.sleep(450ms)
+      if happening is :another_writes and has_folder { io.save("work/scarf.json", "theirs") }
+      if happening is :another_deletes { io.remove("work/scarf.json") }
+    },
+  )
+
+  drawing = type_into(Draft.starter(), keys.join("")).app.draft()
+  if is_in_file(drawing, "work/scarf.json") {
+    expect exit_code != 1 and not io.exists("home/loom-rescued")
+  } else if drawing != Draft.starter() {
+    expect exit_code == 1 and is_in_file(drawing, "home/loom-rescued/1-scarf.json")
+  }
 }
 
 // What a terminal with these variables shows of a draft, after the keys.
