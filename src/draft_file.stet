@@ -1,6 +1,7 @@
 // Keeps a draft in a file, as JSON that can be read and edited by hand.
 import io
 import json { Json }
+import settings
 import ./draft { Draft, Limits }
 import ./dye { Dye }
 import ./grid { Grid }
@@ -35,6 +36,11 @@ fn decode(contents: [u8]) -> Draft {
   grid = Grid.parse(saved.drawing) else fail Problem.bad_drawing
   Draft.from_parts(grid, saved.warp, saved.weft, saved.limits) else fail Problem.bad_colors
 }
+
+fn contents_of(draft: Draft) -> List<u8> { concat([encode(draft), "\n"]) }
+
+// How long a write waits for another window that's writing the same file.
+const wait_for_turn = 2s
 
 type Attempt = not_made | worked | failed
 
@@ -84,10 +90,10 @@ pub fn DraftFile.save(edit self, draft: Draft) {
 pub fn DraftFile.overwrite(edit self, draft: Draft) { @write(draft, overwrites: @has_conflict) }
 
 fn DraftFile.write(edit self, draft: Draft, overwrites: Bool) {
-  contents = Frozen.of(concat([encode(draft), "\n"]))
+  contents = Frozen.of(contents_of(draft))
   @last_write = :failed
   path = copy @path
-  io.update(path, wait: 2s, f: found => {
+  io.update(path, wait: wait_for_turn, f: found => {
     if found is some(theirs) and not (overwrites or theirs == contents.value or @is_ours(theirs)) {
       fail Problem.changed_elsewhere
     }
@@ -105,4 +111,36 @@ fn DraftFile.is_ours(self, found: [u8]) -> Bool { @our_contents.any(ours => ours
 // If the file can't be read, the write that follows makes it again or says what's wrong.
 fn DraftFile.is_still_ours(self) -> Bool {
   @is_ours(io.read(@path)) catch _ { false }
+}
+
+// Where a drawing goes if its own file can't be saved. There's no such place unless HOME is set.
+pub fn rescue_folder() -> Path? {
+  settings.path("HOME/loom-rescued") catch _ { none }
+}
+
+// Saves the draft in a new file in `folder`, and returns that file's path.
+pub fn DraftFile.rescue(self, draft: Draft, folder: Path) -> Path {
+  contents = contents_of(draft)
+  io.make_folders(folder)
+  name = @path.name() else return save_numbered(folder, spare_name, contents)
+  save_numbered(folder, "{name}", contents) catch io.Error { reason: :invalid, .. } {
+    save_numbered(folder, spare_name, contents)
+  }
+}
+
+// For a path that doesn't end in a name, or whose name is too long to take a number.
+const spare_name = "drawing.json"
+
+// Puts the lowest free number before the name. One that's busy is being taken by another window.
+fn save_numbered(folder: Path, name: Str, contents: [u8]) -> Path {
+  var number = 0
+  loop {
+    number += 1
+    path: Path = "{folder}/{number}-{name}"
+    io.save_new(path, contents, wait_for_turn) catch io.Error { reason: :exists | :busy, .. } {
+      continue
+    }
+
+    return path
+  }
 }

@@ -1,3 +1,5 @@
+import file_details
+import sim
 import system { FakeDisk }
 import tasks
 import ./samples { Design, Sketch, drawn }
@@ -214,4 +216,58 @@ test "saves that keep failing don't pile up in memory" {
   Fs.free_bytes = 0
   for version in [2, 3, 0] { expect file.save(numbered(version)) fails io.Error { .. } }
   expect file.our_contents.size == 2
+}
+
+fn rescue(path: Path, draft: Draft) -> Path { DraftFile.open(path).rescue(draft, "rescued") }
+
+test "a rescue file opens as the same draft" (design: Design) {
+  expect DraftFile.open_existing(rescue("work/scarf.json", design.draft())).draft.value
+    == design.draft()
+}
+
+test "a rescue takes the lowest free number, and changes no other file" (taken: [Bool; 11]) {
+  for at, is_taken in taken {
+    if is_taken {
+      Fs.files["rescued/{at + 1}-scarf.json"] = copy "theirs".bytes
+    }
+  }
+
+  var expected = copy Fs.files
+  path = "rescued/{(taken.find(false) else taken.size) + 1}-scarf.json"
+  expected[path] = contents_of(numbered(1))
+  expect rescue("work/scarf.json", numbered(1)).display() == path and Fs.files == expected
+}
+
+test "a folder or a broken link takes a number too" {
+  io.make_folders("rescued/1-scarf.json")
+  file_details.make_symlink("gone", "rescued/2-scarf.json")
+  expect rescue("scarf.json", numbered(1)).display() == "rescued/3-scarf.json"
+}
+
+test "a drawing is rescued even if its name won't do" {
+  expect rescue("missing/..", numbered(1)).display() == "rescued/1-drawing.json"
+  expect rescue("./{"a".repeat(254)}", numbered(1)).display() == "rescued/2-drawing.json"
+}
+
+test "windows that close at once each get a rescue file of their own" {
+  drafts = [numbered(1), numbered(2), numbered(3)]
+  paths = tasks.map(drafts, 3, draft => rescue("scarf.json", draft))
+  expect paths.map(path => DraftFile.open_existing(path).draft.value) == drafts
+  expect io.list_names("rescued") == ["1-scarf.json", "2-scarf.json", "3-scarf.json"]
+}
+
+test "whatever fails as windows close at once, each rescue that's reported outlasts a power cut" {
+  earlier = rescue("scarf.json", numbered(0))
+  drafts = [numbered(1), numbered(2), numbered(3)]
+  paths = simulate(() => tasks.map(drafts, 3, draft => some(rescue("scarf.json", draft)) catch _ {
+    none
+  }))
+
+  Disk.restart(Sim.below(9))
+  expect DraftFile.open_existing(earlier).draft.value == numbered(0)
+  for at, reported in paths {
+    if reported is some(path) {
+      expect DraftFile.open_existing(path).draft.value == drafts[at]
+    }
+  }
 }

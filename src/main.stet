@@ -26,7 +26,7 @@ const time_to_stop = 5s
 
 const save_interval = 1s
 
-type Session { app: App, file: DraftFile, save_failure: Text? = none }
+type Session { app: App, file: DraftFile, rescue_folder: Path?, save_failure: Text? = none }
 
 fn Session.save(edit self) {
   @save_failure = none
@@ -38,10 +38,19 @@ fn Session.overwrite(edit self) {
   @file.overwrite(@app.draft()) catch e { @save_failure = "{e}" }
 }
 
+// Returns the new file that has the drawing, if one could be made.
+fn Session.rescue(self) -> Path? {
+  @file.rescue(@app.draft(), try @rescue_folder) catch e {
+    Log.line("loom: can't make a rescue file: {e}")
+    none
+  }
+}
+
 fn Session.show(edit self) {
   if @save_failure is some(reason) {
     offer = if @file.has_conflict { " (Ctrl-S to overwrite)" } else { "" }
     view.warning("Not saved{offer}: {reason}")
+    if @rescue_folder is some(folder) { view.warning("If you leave, the drawing goes in {folder}") }
   }
 
   view.show(edit @app)
@@ -82,7 +91,12 @@ fn run_on_screen(edit session: Session) -> ui.Ending {
 
 fn edit_draft(path: Path) -> u8 {
   file = DraftFile.open(path) catch e { return io.report(1, "loom: can't open the file: {e}") }
-  var session = Session { app: App.new(file.draft.value), file }
+  var session = Session {
+    app: App.new(file.draft.value),
+    file,
+    rescue_folder: draft_file.rescue_folder(),
+  }
+
   exit_code: u8 = match run_on_screen(edit session) {
     :quit => 0
     :interrupted => 130  // as a shell reports Ctrl-C
@@ -92,6 +106,10 @@ fn edit_draft(path: Path) -> u8 {
 
   // The work is saved however the session ended.
   session.file.save(session.app.draft()) catch e {
+    if session.rescue() is some(rescued) {
+      return io.report(1, "loom: can't save the drawing ({e}), so it's in {rescued}")
+    }
+
     Console.print(draft_file.encode(session.app.draft()))
     return io.report(1, "loom: can't save the drawing, so it's printed above: {e}")
   }

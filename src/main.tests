@@ -182,6 +182,58 @@ test "closing the terminal rescues a drawing whose file was replaced" {
     == "One repeat is 12 ends × 12 picks, on 5 shafts and 5 pedals."
 }
 
+// Flips a cell of a drawing whose folder is missing, and quits once the warning is up.
+fn run_without_a_folder() -> u8 {
+  run_as_written()
+  Env.arguments = ["missing/scarf.json"]
+  Stdin.after(100ms, " ")
+  Stdin.after(2s, "q")
+  main()
+}
+
+test "a second rescue takes the next number, and its path is given in place of the drawing" {
+  set_home()
+  Fs.files["home/loom-rescued/1-scarf.json"] = copy "earlier".bytes
+  expect run_without_a_folder() == 1 and rescued("2-scarf.json").grid.lines()[0] == flipped
+  expect Fs.files["home/loom-rescued/1-scarf.json"] == "earlier"
+  expect Log.lines.any(line => line.ends_with("it's in home/loom-rescued/2-scarf.json"))
+  expect not Stdout.out.contains(flipped)
+}
+
+test "the warning names the rescue folder, which isn't made until she leaves" {
+  set_home()
+  _ = tasks.all(
+    () => run_without_a_folder(),
+    () => {
+      screen = screen_after(1500ms)
+      expect screen.contains("Not saved") and screen.contains("goes in home/loom-rescued")
+      expect not io.exists("home/loom-rescued")
+    },
+  )
+}
+
+test "a session that saves as usual leaves the home folder empty" {
+  run_as_written()
+  set_home()
+  io.make_folders("home")
+  Stdin.after(100ms, " q")
+  expect main() == 0 and io.list_names("home").is_empty()
+}
+
+test "if the rescue fails too, the drawing is printed" {
+  set_home()
+  Fs.files["home/loom-rescued"] = copy "a plain file".bytes
+  expect run_without_a_folder() == 1 and Stdout.out.contains(flipped)
+  expect Fs.files.size == 1 and Fs.files["home/loom-rescued"] == "a plain file"
+  expect Log.lines.any(line => line.contains("can't make a rescue file"))
+}
+
+test "without a home folder, no rescue is promised, and the drawing is printed" {
+  if each(false, true) { Env.vars["HOME"] = "" }
+  expect run_without_a_folder() == 1 and Stdout.out.contains(flipped)
+  expect Fs.files.is_empty() and not Stdout.out.contains("loom-rescued")
+}
+
 test "just looking at a file that something else changes is no failure" {
   expect run_beside_another_writer("q") == 0 and Fs.files["scarf.json"] == "theirs"
 }
