@@ -4,6 +4,7 @@
 import cli
 import io
 import screen_io { ScreenIo }
+import sockets
 import terminal
 import extra/term_ui as ui
 import extra/tui
@@ -97,6 +98,12 @@ fn edit_draft(path: Path) -> u8 {
     rescue_folder: draft_file.rescue_folder(),
   }
 
+  // The screen still gets these. After it, a second Ctrl-C or a terminal that's closed just after q
+  // mustn't cut the last save short.
+  sockets.ignore_signals([:int, :term, :hup, :quit], () => run_and_save(edit session))
+}
+
+fn run_and_save(edit session: Session) -> u8 {
   exit_code: u8 = match run_on_screen(edit session) {
     :quit => 0
     :interrupted => 130  // as a shell reports Ctrl-C
