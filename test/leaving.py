@@ -5,6 +5,7 @@ import fcntl
 import json
 import os
 import pty
+import random
 import select
 import signal
 import struct
@@ -86,6 +87,27 @@ def close_many_at_once():
     assert sorted(widths) == list(range(13, 21)) and len(os.listdir(f"{home}/loom-rescued")) == 8
 
 
+def close_while_it_is_busy():
+    home = new_home()
+    path = f"{home}/large.json"
+    random.seed(1)
+    drawing = ["".join(random.choices("#.", k=1000)) for _ in range(1000)]
+    with open(path, "w") as file:
+        colors = ["gold"] * 1000
+        json.dump({"drawing": drawing, "warp": colors, "weft": colors, "limits": {}}, file)
+
+    window = Window(home, path)
+    with open(path, "w") as file:
+        file.write("theirs")
+    window.type(b"e", until=b"Not saved")
+    os.write(window.keyboard, b"L" * 600)  # These take it several seconds.
+    time.sleep(0.3)
+    window.close()
+    window.program.wait(120)
+    assert os.path.exists(f"{home}/loom-rescued/1-large.json"), "the drawing was lost"
+    assert len(first_pick(f"{home}/loom-rescued/1-large.json")) == 1001
+
+
 def signal_while_it_leaves(keys, second, can_save):
     home = new_home()
     path = f"{home}/scarf.json" if can_save else "missing/scarf.json"
@@ -106,6 +128,7 @@ def signal_while_it_leaves(keys, second, can_save):
 
 close_after_another_writes()
 close_many_at_once()
+close_while_it_is_busy()
 for keys in [b"q", b"\x03"]:
     for second in [signal.SIGINT, signal.SIGHUP, signal.SIGTERM, signal.SIGQUIT]:
         for can_save in [False, True]:
