@@ -22,8 +22,9 @@ data Options {
 
 Options is cli.Cli { file as "FILE" }
 
-// How long the program has to finish after a signal such as SIGTERM.
-const time_to_stop = 5s
+// How long the program has to finish after a signal such as SIGTERM. It's generous, because
+// the keys that were typed ahead come before the last save, and on a large drawing they're slow.
+const time_to_stop = 10m
 
 const save_interval = 1s
 
