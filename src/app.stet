@@ -132,6 +132,17 @@ pub fn App.visit_next(edit self, cells: [Cell]) {
 
 // Goes right to the next end that has a `!`, or down to the next such pick, and round the edge.
 pub fn App.visit_blamed(edit self, axis: Axis) {
+  claim @study == old @study and @cursor.thread(axis.other()) == (old @cursor).thread(axis.other())
+
+  // **Just the threads to blame.** It lands on one if there's any, and passes over none.
+  claim @cursor == old @cursor or @study.is_on_surplus(axis, @cursor.thread(axis))
+  claim every thread: Size {
+    if @study.is_on_surplus(axis, thread) {
+      @study.is_on_surplus(axis, @cursor.thread(axis))
+        and not is_passed((old @cursor).thread(axis), @cursor.thread(axis), thread)
+    }
+  }
+
   blamed = @study.blamed_threads(axis)
   here = @cursor.thread(axis)
   next = blamed.first_where(thread => thread > here) else blamed.first() else return
@@ -139,6 +150,11 @@ pub fn App.visit_blamed(edit self, axis: Axis) {
     :warp => @cursor.end = next
     :weft => @cursor.pick = next
   }
+}
+
+// Whether a move forward passes over the thread. If it ends where it began, it went full circle.
+spec fn is_passed(from: Size, to: Size, thread: Size) -> Bool {
+  if from < to { from < thread < to } else { from < thread or thread < to }
 }
 
 pub fn App.is_over_at_cursor(self) -> Bool { @grid().is_over(@cursor.end, @cursor.pick) }

@@ -110,6 +110,7 @@ pub type Study {
 }
   // **Never stale.** The setup and the floats are this drawing's, under the weaver's own limit.
   claim @setup == Setup.new(@draft.grid)
+  claim @setup.threading.size == @draft.grid.ends() and @setup.pedaling.size == @draft.grid.picks
   claim @floats == LongFloats.new(@draft.grid, @draft.limits.longest_float)
 
   // **The rarest are blamed.** No surplus shaft or pedal has more threads than one that's kept.
@@ -146,10 +147,32 @@ pub fn Study.blames(self, axis: Axis, thread: Size) -> Bool {
 }
 
 pub fn Study.blamed_threads(self, axis: Axis) -> List<Size> {
+  // **Just the threads of the surplus shafts or pedals,** each once and in rising order.
+  claim every thread: Size { result.has(thread) == @is_on_surplus(axis, thread) }
+  claim every a in 0..result.size {
+    every b in 0..a { result[b] < result[a] }
+  }
+
   var found = List<Size>()
   for thread in 0..@draft.grid.threads(axis) {
+    invariant every other: Size {
+      found.has(other) == (other < thread and @is_on_surplus(axis, other))
+    }
+
+    invariant every a in 0..found.size {
+      found[a] < thread and every b in 0..a { found[b] < found[a] }
+    }
+
     if @blames(axis, thread) { found.push(thread) }
   }
 
   found
+}
+
+pub spec fn Study.is_on_surplus(self, axis: Axis, thread: Size) -> Bool {
+  if axis is :warp {
+    @setup.threading.get(thread) is some(shaft) and @surplus_shafts.has(shaft)
+  } else {
+    @setup.pedaling.get(thread) is some(pedal) and @surplus_pedals.has(pedal)
+  }
 }

@@ -120,6 +120,10 @@ pub fn rescue_folder() -> Path? {
 
 // Saves the draft in a new file in `folder`, and returns that file's path.
 pub fn DraftFile.rescue(self, draft: Draft, folder: Path) -> Path {
+  // **Nothing is written over.** It only makes folders, and files whose names are free.
+  claim never uses files except [io.make_folders, io.save_new]
+  claim if succeeds { io.save_new(result) returned _ }
+
   contents = contents_of(draft)
   io.make_folders(folder)
   name = @path.name() else return save_numbered(folder, spare_name, contents)
