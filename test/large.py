@@ -59,10 +59,15 @@ with open("large.json", "w") as file:
     colors = ["gold"] * SIZE
     json.dump({"drawing": drawing, "warp": colors, "weft": colors, "limits": {}}, file)
 
-type_until_saved(b"n" b"vhk\rxymmmrrr\x1b" b"c\x1b" b"w\x1b" b"i\x1b" b"m\tn\r", drawing)
+type_until_saved(b"nbB" b"vhk\rxymmmrrr\x1b" b"c\x1b" b"w\x1b" b"i\x1b" b"m\tn\r", drawing)
 merged = saved_drawing()
 assert len(set(zip(*merged))) == SIZE - 1
 
 sheet = subprocess.check_output([PROGRAM, "--print", "large.json"], encoding="utf-8")
 assert f"on {SIZE - 1} shafts" in sheet
 assert weave(sheet) == merged
+
+# The loom's four shafts go to the two merged ends and the first three others.
+listed = re.search(r"^Ends without a shaft: [\d,\s]+", sheet, re.M)[0]
+assert len(set(re.findall(r"\d+", listed))) == SIZE - 5
+assert max(len(line) for line in listed.splitlines()) <= 78
