@@ -4,7 +4,8 @@ A lengthwise thread is an *end*, and is a column of the drawing. A crosswise thr
 is a row. A *float* is a stretch where a thread passes others without being woven in.
 
 ## Open questions
-None.
+- Should a rescue make the home folder itself, if HOME names one that isn't there? It does, to keep
+  rule 7, though that's a little more than `loom-rescued`.
 
 ## Rules that must always hold
 1. If I thread and pedal the loom as printed, I get exactly the cloth that I drew.
@@ -55,4 +56,8 @@ None.
   saved" warning names the folder, and the message on leaving gives the path. If the rescue fails too,
   or HOME isn't set, the drawing is printed instead. Either way the exit code is 1, unless a signal
   ended the session.
+- A rescue is named as `1-drawing.json` if the file's own name is too long to take a number, or its path
+  ends in no name. It skips a number that another window has been writing for two seconds.
+- After a signal, the keys already read are handled, and then the drawing is saved. The program has ten
+  minutes for that. Once it has left the screen, further signals that ask it to stop are ignored.
 - Saves take turns with other `loom` windows, and with no other program.

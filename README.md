@@ -16,7 +16,9 @@ A new file starts as a twill on four shafts. `?` lists all of the keys.
 
 1. Press `s` for a stamp and Tab for the twill. `m m m` mirrors it both ways, `r r r` repeats it both
    ways, and Space presses it. Now you have diamonds. Esc puts the stamp down.
-2. Move right, and flip that cell with Space. Its end now takes a fifth shaft, and gets a `!`.
+2. Move right, and flip that cell with Space. Its end now takes a fifth shaft, and gets a `!`. In a
+   large drawing, `b` goes to the next such end, and `B` to the next such pick. The instructions list
+   them all.
 3. `m` suggests a merge, and marks each cell that it would change. Tab shows the next suggestion, and
    Enter takes it.
 4. `c 2 2 3 r` stripes the warp in indigo and madder. Esc goes back.
@@ -24,6 +26,14 @@ A new file starts as a twill on four shafts. `?` lists all of the keys.
 
 Tell it about your own loom with `-` `+` for shafts, `[` `]` for pedals, and `<` `>` for the longest
 float that you allow.
+
+## If the file can't be saved
+The screen says "Not saved". If that's still so when you leave, even by closing the terminal, the
+drawing goes in a new file in `loom-rescued`, in your home folder. For `scarf.json` that's
+`1-scarf.json`, or the lowest number that's free. Open it like any drawing.
+
+If that can't be written either, or HOME isn't set, the drawing is printed instead. It's then lost if
+you left by closing the terminal. There's no rescue after `kill -9` or a power cut.
 
 ## What's proved, and what's tested
 Proved, for every drawing:
@@ -37,6 +47,9 @@ Proved, for every drawing:
   your own limit on floats.
 - As many shafts, and as many pedals, are picked out for a `!` as your loom is short of, and they're
   the least used.
+- The list of ends to blame has just the ends on those shafts, each once and in rising order, and
+  likewise for picks. Going to the next one stays on the same pick or end, lands on one if there's any,
+  passes over none, and doesn't change the draft.
 - There's a merge to suggest whenever there are two shafts. The cells listed for it are exactly those
   in which the merged drawing differs. It frees one shaft, by making its ends like the end that it
   names, and leaves the other shafts' ends alone. It changes no color and none of the loom's limits.
@@ -44,8 +57,11 @@ Proved, for every drawing:
 - Pressing a stamp leaves every cell as its preview worked it out, and changes no color or limit.
 - Every edit keeps the draft that it replaces. Undo brings back exactly that draft, and redo the one
   that was undone.
+- A rescue only makes folders, and saves files by a call that refuses a name that's taken. The path
+  that it reports is one that it saved.
 
-The proofs stop at those results. They don't cover the keys, the screen, the printed words or the file.
+The proofs stop at those results. They don't cover the keys, the screen, the printed words or what's in
+the files.
 
 Only tested:
 - The screen. Tests read the chart back by its rulers, scrolled and at several sizes, and weave by the
@@ -53,14 +69,19 @@ Only tested:
   models, and the marks for a merge or a stamp, and the count of changes out of sight, with what Enter
   or Space then does. They check that no words are cut off at 80 by 24.
 - The printed sheet. Tests weave and wind colors by its words, and compare its floats with a plain model.
+- That the threads that the sheet names, and those that `b` and `B` go to, have a `!` on the screen.
 - That the first suggestion changes the fewest cells, and that the one on the screen is for the drawing
   as it is now.
 - Which shaft or pedal gets the `!` in a tie, and the order in which they're numbered.
-- Where a stamp lands, painting, colors, the cloth preview, and which key does what.
+- Where a stamp lands, that each preset repeats as its weave, painting, colors, the cloth preview with
+  and without color, and which key does what.
 - Saving. Tests save many times in a session, beside another writer, with each of the disk's calls
   failing in turn, and through a power cut. That disk is a simulated one. They check that a save that
   doesn't fail has the drawing in the file, and that another's file is written over only by a Ctrl-S
   that answers the warning. A change that another program makes in the instant before a save lands
   isn't noticed.
+- That a drawing is rescued when it has to be, and what the rescue file holds. Tests leave by each key
+  and signal, and rescue several drawings at once on a failing disk. A script closes real terminals:
+  eight at once, and one while the program is busy. It also sends signals during the last save.
 
 Indexes, arithmetic and `require` lines that aren't proved safe are checked at run time.
