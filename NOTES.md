@@ -1,16 +1,17 @@
 # Notes
 
 A lengthwise thread is an *end*, and is a column of the drawing. A crosswise thread is a *pick*, and
-is a row. A *float* is a stretch where a thread passes others without being woven in.
+is a row. A *float* is a stretch where a thread passes others without being woven in. A *lift* is the
+set of shafts that a pick raises.
 
 ## Open questions
-- Should a rescue make the home folder itself, if HOME names one that isn't there? It does, to keep
-  rule 7, though that's a little more than `loom-rescued`.
+None.
 
 ## Rules that must always hold
-1. If I thread and pedal the loom as printed, I get exactly the cloth that I drew.
-2. Two ends share a shaft just when their columns are the same, two picks share a pedal just when
-   they raise the same shafts, and no shaft or pedal is left idle.
+1. If I thread, tie and pedal the loom as printed or as charted, with one foot or two, I get exactly
+   the cloth that I drew.
+2. Two ends share a shaft just when their columns are the same, two picks take the same pedals just
+   when they raise the same shafts, no two pedals are tied alike, and no shaft or pedal is left idle.
 3. Every float that's longer than I allow is flagged, even where it runs across the edge of the
    repeat, and nothing else is.
 4. A suggested merge shows me every cell that it would change, changes no other, and frees a shaft.
@@ -21,10 +22,26 @@ is a row. A *float* is a stretch where a thread passes others without being wove
    written.
 8. A rescue never writes over any file, even if two windows close at once.
 9. The instructions name, and `b` and `B` visit, just the threads that have a `!`.
+10. I'm never told that no tie-up fits when one does.
+11. The same drawing and loom always get the same setup, on screen and printed, whatever edits led
+    there and however busy the computer is.
 
 ## Other rules
-- Pedals raise shafts (a rising shed), and each pick takes one pedal. Shafts are numbered as their
-  columns first appear from the left, and pedals as their rows first appear from the top.
+- Pedals raise shafts (a rising shed), and two pedals raise every shaft that's tied to either. Shafts
+  are numbered as their columns first appear from the left, and pedals as they're first pressed from
+  the top. If a pick brings in two, their lists of shafts go in dictionary order: 1, 4 before 2.
+- While painting, `f` switches between one foot and two. That's one of the loom's limits, so it's saved
+  and can be undone. New drawings and older files have one foot.
+- Each pick takes one pedal, unless two feet are allowed and the loom lacks a pedal for each lift. Then
+  the program searches for the tie-up within the loom's pedals that leaves the fewest picks taking two,
+  whether or not the shafts fit. A pick never takes two where one of the pedals would do.
+- If a tie-up is found, every count of pedals is that tie-up's, and no pick has a `!`. Two pedals are
+  written as `3+4`, lower first. The instructions count the picks that take two, and have fewer than 12
+  picks to a line if that's needed to keep within 78 characters.
+- If none is found, the setup, the `!` marks and the warnings are those for one foot. The screen and
+  the instructions say whether none fits, or the search was cut short. On up to four shafts it never is.
+- With two feet, a line above the keys says so in every mode. With one foot and too many pedals, the
+  line about the cursor offers `f`.
 - A pick that raises no shaft gets a pedal that's tied to nothing. It's always flagged, as it's never
   woven in.
 - Floats on the back of the cloth count too. The weaver sets the longest float, and it starts at 5.
@@ -52,10 +69,10 @@ is a row. A *float* is a stretch where a thread passes others without being wove
   Ctrl-S does that only while the warning offers it. At other times it just saves at once.
 - A save that fails is tried again every second, even if the edit has since been undone.
 - If the save on leaving fails, the drawing goes in a new file in `$HOME/loom-rescued`, which is made
-  only then. Its name is the file's own after the lowest free number, as in `1-scarf.json`. The "Not
-  saved" warning names the folder, and the message on leaving gives the path. If the rescue fails too,
-  or HOME isn't set, the drawing is printed instead. Either way the exit code is 1, unless a signal
-  ended the session.
+  only then, along with the home folder if that's missing. Its name is the file's own after the lowest
+  free number, as in `1-scarf.json`. The "Not saved" warning names the folder, and the message on
+  leaving gives the path. If the rescue fails too, or HOME isn't set, the drawing is printed instead.
+  Either way the exit code is 1, unless a signal ended the session.
 - A rescue is named as `1-drawing.json` if the file's own name is too long to take a number, or its path
   ends in no name. It skips a number that another window has been writing for two seconds.
 - After a signal, the keys already read are handled, and then the drawing is saved. The program has ten
