@@ -210,11 +210,9 @@ fn Look.glyph(self) -> (Text, Style) {
   }
 }
 
-// The shaft or the pedal at the cursor stands out, and so do those that the loom doesn't have.
-fn part_style(number: Size, at_cursor: Size, surplus: Set<Size>) -> Style {
-  Style {
-    color: if number == at_cursor { :green } else if surplus.has(number) { :red } else { :blue },
-  }
+// The shaft or the pedals at the cursor stand out, and so do those that the loom doesn't have.
+fn part_style(is_at_cursor: Bool, is_surplus: Bool) -> Style {
+  Style { color: if is_at_cursor { :green } else if is_surplus { :red } else { :blue } }
 }
 
 fn draw_plot_cell(edit frame: Frame, column: Int, row: Int, is_set: Bool, style: Style) {
@@ -225,7 +223,7 @@ fn draw_threading(edit frame: Frame, study: Study, layout: Layout) {
   setup = study.setup
   for end in layout.ends.first..layout.ends.stop {
     shaft = setup.threading[end]
-    style = part_style(shaft, setup.threading[layout.cursor.end], study.surplus_shafts)
+    style = part_style(shaft == setup.threading[layout.cursor.end], study.blames(:warp, end))
     column = layout.column_of(end)
     if layout.plots_threading {
       for row in 0..setup.shafts {
@@ -248,15 +246,15 @@ fn draw_threading(edit frame: Frame, study: Study, layout: Layout) {
 fn draw_pedaling(edit frame: Frame, study: Study, layout: Layout) {
   setup = study.setup
   for pick in layout.picks.first..layout.picks.stop {
-    pedal = setup.pedaling[pick]
-    style = part_style(pedal, setup.pedaling[layout.cursor.pick], study.surplus_pedals)
+    press = setup.pedaling[pick]
+    style = part_style(press == setup.pedaling[layout.cursor.pick], study.blames(:weft, pick))
     row = layout.row_of(pick)
     if layout.plots_pedaling {
       for column in 0..setup.pedals() {
-        draw_plot_cell(edit frame, layout.pedal_column(column), row, column == pedal, style)
+        draw_plot_cell(edit frame, layout.pedal_column(column), row, press.has(column), style)
       }
     } else {
-      frame.put(layout.pedal_column(0), row, "{pedal + 1}", style)
+      frame.put(layout.pedal_column(0), row, press.label(), style)
     }
   }
 }

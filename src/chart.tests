@@ -1,4 +1,5 @@
 import ./grid { Cell, Grid, Thread }
+import ./press { Press }
 import ./samples { Blanket, Design, Parts, Span, diagonal, drawn }
 import ./screen { after, type_into }
 import ./walk { is_in_long_float }
@@ -29,7 +30,10 @@ fn expect_true_chart(grid: Grid, keys: Str, terminal: Terminal) {
   setup = outcome.app.study.setup
   expect chart.cells().has(outcome.app.cursor)
   for end in chart.ends { expect chart.shaft_of(end) == setup.threading[end] }
-  for pick in chart.picks { expect chart.pedal_of(pick) == setup.pedaling[pick] }
+  for pick in chart.picks {
+    expect Press.one(chart.pedal_of(pick)) == setup.pedaling[pick]
+  }
+
   for cell in chart.cells() {
     expect chart.is_over(cell) == grid.is_over(cell.end, cell.pick)
   }

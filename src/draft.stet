@@ -115,7 +115,7 @@ pub type Study {
 
   // **The rarest are blamed.** No surplus shaft or pedal has more threads than one that's kept.
   claim setup.are_least_used(@surplus_shafts, @setup.threading)
-  claim setup.are_least_used(@surplus_pedals, @setup.pedaling)
+  claim setup.are_least_used(@surplus_pedals, @setup.low_pedals())
 
 pub fn Study.new(draft: Draft) -> Study {
   claim result.draft == draft
@@ -128,12 +128,12 @@ pub fn Study.new(draft: Draft) -> Study {
 
   // No shaft or pedal is idle, so `surplus` sees every one of them.
   prove setup.uses_all_of(loom.threading, loom.shafts)
-  prove setup.uses_all_of(loom.pedaling, loom.pedals())
+  prove setup.uses_all_of(loom.low_pedals(), loom.pedals())
   Study {
     draft,
     floats: LongFloats.new(draft.grid, draft.limits.longest_float),
     surplus_shafts: setup.surplus(loom.threading, draft.limits.shafts),
-    surplus_pedals: setup.surplus(loom.pedaling, draft.limits.pedals),
+    surplus_pedals: setup.surplus(loom.low_pedals(), draft.limits.pedals),
     setup: loom,
   }
 }
@@ -142,7 +142,7 @@ pub fn Study.new(draft: Draft) -> Study {
 pub fn Study.blames(self, axis: Axis, thread: Size) -> Bool {
   match axis {
     :warp => @surplus_shafts.has(@setup.threading[thread])
-    :weft => @surplus_pedals.has(@setup.pedaling[thread])
+    :weft => @surplus_pedals.has(@setup.pedaling[thread].low)
   }
 }
 
@@ -173,6 +173,6 @@ pub spec fn Study.is_on_surplus(self, axis: Axis, thread: Size) -> Bool {
   if axis is :warp {
     @setup.threading.get(thread) is some(shaft) and @surplus_shafts.has(shaft)
   } else {
-    @setup.pedaling.get(thread) is some(pedal) and @surplus_pedals.has(pedal)
+    @setup.pedaling.get(thread) is some(press) and @surplus_pedals.has(press.low)
   }
 }

@@ -1,26 +1,31 @@
 // Works out how to set a loom up for a drawing. The loom has a rising shed: a pedal lifts the
 // shafts that it's tied to, and their ends then pass over the pick.
 import ./grid { Grid, Thread }
+import ./press { Press }
 
 pub data Setup {
   shafts: Size,
   threading: List<Size>,     // the shaft of each end
   tie_up: List<List<Bool>>,  // for each pedal, whether it raises each shaft
-  pedaling: List<Size>,      // the pedal of each pick
+  pedaling: List<Press>,     // the pedals of each pick
 }
 
 pub fn Setup.pedals(self) -> Size { @tie_up.size }
 
+// Where every pick takes one pedal, this is all of the pedaling.
+pub fn Setup.low_pedals(self) -> List<Size> { @pedaling.map(press => press.low) }
+
+// The setup for one foot.
 pub fn Setup.new(grid: Grid) -> Setup {
   claim result.threading.size == grid.ends() and result.pedaling.size == grid.picks
   claim every ties in result.tie_up { ties.size == result.shafts }
   claim every shaft in result.threading { shaft < result.shafts }
-  claim every pedal in result.pedaling { pedal < result.pedals() }
+  claim every press in result.pedaling { press.high < result.pedals() and not press.takes_two() }
 
   // **Exact.** An end rises for a pick just where the drawing has it on top.
   claim every end in 0..grid.ends() {
     every pick in 0..grid.picks {
-      result.tie_up[result.pedaling[pick]][result.threading[end]] == grid.is_over(end, pick)
+      result.tie_up[result.pedaling[pick].low][result.threading[end]] == grid.is_over(end, pick)
     }
   }
 
@@ -33,7 +38,7 @@ pub fn Setup.new(grid: Grid) -> Setup {
 
   // **Nothing idle.** Every shaft has an end, and every pedal has a pick.
   claim every shaft in 0..result.shafts { result.threading.has(shaft) }
-  claim every pedal in 0..result.pedals() { result.pedaling.has(pedal) }
+  claim every pedal in 0..result.pedals() { result.low_pedals().has(pedal) }
 
   // **One pedal for each combination of shafts.**
   claim every a in 0..result.pedals() {
@@ -46,7 +51,7 @@ pub fn Setup.new(grid: Grid) -> Setup {
     shafts: ends.leaders.size,
     threading: ends.group_of,
     tie_up: picks.leaders.map(pick => ends.leaders.map(end => grid.is_over(end, pick))),
-    pedaling: picks.group_of,
+    pedaling: picks.group_of.map(pedal => Press.one(pedal)),
   }
 }
 

@@ -5,7 +5,7 @@ test "plain weave takes two shafts and two pedals" {
     shafts: 2,
     threading: [0, 1, 0, 1],
     tie_up: [[true, false], [false, true]],
-    pedaling: [0, 1, 0],
+    pedaling: [Press.one(0), Press.one(1), Press.one(0)],
   }
 }
 

@@ -15,13 +15,13 @@ pub fn lines(study: Study) -> List<Text> {
   section(
     edit page,
     "THREADING, from the left of the drawing",
-    blocks(:warp, "Shaft", study.setup.threading),
+    blocks(:warp, "Shaft", study.setup.threading.map(shaft => "{shaft + 1}")),
   )
   section(edit page, "TIE-UP, for a loom whose pedals raise the shafts", tie_up(study.setup.tie_up))
   section(
     edit page,
     "PEDALING, from the top of the drawing",
-    blocks(:weft, "Pedal", study.setup.pedaling),
+    blocks(:weft, "Pedal", study.setup.pedaling.map(press => press.label())),
   )
   section(edit page, "COLORS", stripes(:warp, study.draft.warp) + stripes(:weft, study.draft.weft))
   section(edit page, "FLOATS longer than {study.draft.limits.longest_float}", float_list(study))
@@ -61,14 +61,14 @@ fn thread_list(title: Str, threads: [Size]) -> List<Text> {
 }
 
 // Pairs of lines, in which each thread's number stands above that of its shaft or pedal.
-fn blocks(axis: Axis, part_title: Str, parts: [Size]) -> List<Text> {
+fn blocks(axis: Axis, part_title: Str, parts: [Text]) -> List<Text> {
   width = "{parts.size}".size + 2
   var page = List<Text>()
   for first in 0..parts.size by block_size {
     var upper = axis.thread_title.pad_end(part_title.size), lower = "{part_title}"
     for thread in first..min(first + block_size, parts.size) {
       upper.add("{thread + 1}".pad_start(width))
-      lower.add("{parts[thread] + 1}".pad_start(width))
+      lower.add(parts[thread].pad_start(width))
     }
 
     if first > 0 { page.push("") }

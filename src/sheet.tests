@@ -190,6 +190,6 @@ test "each shaft and pedal is printed under the number of its own thread" (blank
 
   expect threading.size == blanket.ends and pedaling.size == blanket.picks
   for end, shaft in study.setup.threading { expect threading.get(end) == shaft }
-  for pick, pedal in study.setup.pedaling { expect pedaling.get(pick) == pedal }
+  for pick, pedal in study.setup.low_pedals() { expect pedaling.get(pick) == pedal }
   expect weave(page) == blanket.grid()
 }

@@ -27,7 +27,7 @@ test "every preset repeats as the weave that it's named for, across each join" {
   grid = stamp.pressed_on(blank(3 * shafts.size, 3 * pedals.size), corner)
   setup = Setup.new(grid)
   expect setup.threading.map(shaft => "{shaft + 1}").join("") == shafts.repeat(3)
-  expect setup.pedaling.map(pedal => "{pedal + 1}").join("") == pedals.repeat(3)
+  expect setup.pedaling.map(press => press.label()).join("") == pedals.repeat(3)
   expect not Axis.all.any(axis => stamp.leaves_seam(grid, axis))
 }
 

@@ -215,7 +215,7 @@ fn cursor_report(app: App) -> Text {
 
   setup = app.study.setup
   end = "End {app.cursor.end + 1} (shaft {setup.threading[app.cursor.end] + 1})"
-  pick = "pick {app.cursor.pick + 1} (pedal {setup.pedaling[app.cursor.pick] + 1})"
+  pick = "pick {app.cursor.pick + 1} (pedal {setup.pedaling[app.cursor.pick].label()})"
   "{end} is {if app.is_over_at_cursor() { "over" } else { "under" }} {pick}."
 }
 

@@ -311,7 +311,7 @@ test "the rosepath stamp repeats as rosepath" {
 
   app = after(diagonal(16), keys + " ").app
   twice: List<Size> = [0, 1, 2, 3, 0, 3, 2, 1, 0, 1, 2, 3, 0, 3, 2, 1]
-  expect app.study.setup.threading == twice and app.study.setup.pedaling == twice
+  expect app.study.setup.threading == twice and app.study.setup.low_pedals() == twice
   expect Grid.new(8, 8, (end, pick) => app.grid().is_over(end, pick))
     == drawn("##..#..# #..###.. ..##.##. .##...## ##..#..# .##...## ..##.##. #..###..")
 }
