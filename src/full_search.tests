@@ -1,0 +1,58 @@
+import random
+import ./every_tie_up
+
+fn lifts_of(picks: [Int]) -> List<Lift> {
+  Set.of(picks).keys().map(bits => Lift {
+    shafts: BitSet.of_words([u64(bits)]),
+    picks: picks.count(pick => pick == bits),
+  })
+}
+
+fn expect_the_best(picks: [Int], shafts: Size, available: Size) {
+  lifts = lifts_of(picks)
+  findings = run(lifts, available, Budget.unlimited())
+  expect findings.is_finished
+  expect findings.best?.picks_on_two == every_tie_up.fewest_on_two(picks, shafts, available)
+
+  best = findings.best else return
+  expect best.pedals.size <= available
+  for at, press in best.presses {
+    expect Set.of(best.pedals[press.low].list() + best.pedals[press.high].list())
+      == Set.of(lifts[at].shafts.list())
+  }
+}
+
+test "every set of lifts on three shafts gets the best tie-up, or has none" {
+  for chosen in 0..128 {
+    picks = List.filled_by(7, at => at + 1).filter(bits => (chosen >> (bits - 1)) % 2 == 1)
+    for available in 0..=7 { expect_the_best(picks, 3, available) }
+  }
+}
+
+test "so do random picks on four shafts" (seed: u32) {
+  var rng = random.new(seed)
+  picks = List.filled_by(1 + rng.below(30), _ => 1 + rng.below(15))
+  for available in 0..Set.of(picks).size { expect_the_best(picks, 4, available) }
+}
+
+test "so do picks on five shafts that nearly fit four pedals" (seed: u32) {
+  var rng = random.new(seed)
+  pedals = List.filled_by(4, _ => (1 << rng.below(5)) | (1 << rng.below(5)))
+  picks = List.filled_by(12, _ => pedals[rng.below(4)] | pedals[rng.below(4)])
+  expect_the_best(picks + [1 + rng.below(31)], 5, 4)
+}
+
+test "wherever the budget runs out, the search doesn't say that it finished" {
+  lifts = lifts_of([5, 10, 5, 10, 3, 6, 12, 9, 1, 2, 4, 8])
+  var work = 0, has_kept_one = false
+  loop {
+    findings = run(lifts, 6, Budget.new(work, 4))
+    if findings.is_finished {
+      expect findings.best?.picks_on_two == 4 and has_kept_one
+      return
+    }
+
+    has_kept_one = findings.best is not none
+    work += 1 + work / 10
+  }
+}
