@@ -17,6 +17,28 @@ pub fn slipped_twill() -> Grid {
   Grid.new(200, 12, (end, pick) => ((end - pick).floor_mod(4) < 2) != (end == 149 and pick == 0))
 }
 
+// Ten different picks on four shafts.
+pub const sampler = "#.#. .#.# #.#. .#.# ##.. .##. ..## #..# #... .#.. ..#. ...#"
+
+// Each of the rows in turn, moved one end to the right at each pick until it has gone right round.
+pub fn twills(rows: Str) -> Grid {
+  firsts = drawn(rows)
+  ends = firsts.ends()
+  Grid.new(ends, ends * firsts.picks, (end, pick) => {
+    firsts.is_over((end - pick).floor_mod(ends), pick / ends)
+  })
+}
+
+// Four picks for each end after the first two.
+pub fn summer_and_winter(ends: Size) -> Grid {
+  Grid.new(ends, 4 * (ends - 2), (end, pick) => match pick % 4 {
+    0 => end < 2
+    1 => end == 0 or end == 2 + pick / 4
+    2 => end >= 2
+    else => end == 1 or end == 2 + pick / 4
+  })
+}
+
 pub type Side = Int where 1 <= it <= 12
 
 // A generated drawing. Its marks are used over and over, so that columns are often the same.
@@ -60,4 +82,14 @@ pub fn Blanket.grid(self) -> Grid {
   pedaling = List.filled_by(@picks, _ => rng.below(@pedals))
   ties = List.filled_by(@shafts * @pedals, _ => rng.below(2) == 0)
   Grid.new(@ends, @picks, (end, pick) => ties[pedaling[pick] * @shafts + threading[end]])
+}
+
+// The same, but each pick is woven with two of the pedals, or now and then with one.
+pub fn Blanket.grid_by_two_feet(self) -> Grid {
+  var rng = random.new(@seed)
+  pedaling = List.filled_by(@picks, _ => [rng.below(@pedals), rng.below(@pedals)])
+  ties = List.filled_by(@shafts * @pedals, _ => rng.below(3) == 0)
+  Grid.new(@ends, @picks, (end, pick) => {
+    pedaling[pick].any(pedal => ties[pedal * @shafts + end % @shafts])
+  })
 }

@@ -15,6 +15,8 @@ pub fn Setup.pedals(self) -> Size { @tie_up.size }
 // Where every pick takes one pedal, this is all of the pedaling.
 pub fn Setup.low_pedals(self) -> List<Size> { @pedaling.map(press => press.low) }
 
+pub fn Setup.picks_on_two(self) -> Size { @pedaling.count(press => press.takes_two()) }
+
 // The setup for one foot.
 pub fn Setup.new(grid: Grid) -> Setup {
   claim result.threading.size == grid.ends() and result.pedaling.size == grid.picks
@@ -52,6 +54,27 @@ pub fn Setup.new(grid: Grid) -> Setup {
     threading: ends.group_of,
     tie_up: picks.leaders.map(pick => ends.leaders.map(end => grid.is_over(end, pick))),
     pedaling: picks.group_of.map(pedal => Press.one(pedal)),
+  }
+}
+
+// Turns a setup for one foot into one for two. For each of the old pedals in turn, `ties` has the
+// two pedals that take its place, which are the same if one is enough.
+pub fn Setup.retied(self, ties: [Thread]) -> Setup {
+  require ties.size == 2 * @pedals() and every tied in ties { tied.value.size == @shafts }
+  require every pedal, lift in @tie_up {
+    every shaft, rises in lift {
+      rises == (ties[2 * pedal].value[shaft] or ties[2 * pedal + 1].value[shaft])
+    }
+  }
+
+  pedals = group(ties)
+  Setup {
+    shafts: @shafts,
+    threading: @threading,
+    tie_up: pedals.leaders.map(at => ties[at].value),
+    pedaling: @pedaling.map(press => {
+      Press.of(pedals.group_of[2 * press.low], pedals.group_of[2 * press.low + 1])
+    }),
   }
 }
 

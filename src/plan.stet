@@ -1,0 +1,86 @@
+// Chooses the setup for the weaver's own loom: a pedal for each lift if it has enough, and
+// otherwise a tie-up for two feet, if she allows that and one can be found.
+import bitset { BitSet }
+import ./budget { Budget }
+import ./full_search { Findings }
+import ./grid { Grid, Thread }
+import ./setup { Setup }
+import ./tie_up { Lift, TieUp }
+
+pub type Feet = one | two
+
+pub fn Feet.other(self) -> Feet {
+  if self is :one { :two } else { :one }
+}
+
+pub table Failure | message: Str {
+  none_fits       | "No tie-up fits, even with two feet."
+  cut_short       | "No tie-up was found for two feet, but there may be one."
+}
+
+// There's a failure only if a search was made, and found nothing.
+pub data Plan { setup: Setup, failure: Failure? = none }
+
+// On up to this many shafts, the search always finishes.
+const few_shafts = 4
+
+// What a search may do on more. A key can make two plans, as Enter does when it takes a merge and
+// suggests the next, and both have to fit in half a second. A change here can change the setup for
+// a drawing that's already on a loom.
+const max_work = 40_000_000
+
+pub fn Plan.new(grid: Grid, pedals: Size, feet: Feet) -> Plan uses nothing {
+  require pedals >= 1
+
+  setup = Setup.new(grid)
+  if feet is :one or setup.pedals() <= pedals { return Plan { setup } }
+
+  lifts = lifts_of(setup)
+  raising = lifts.filter(lift => not lift.shafts.is_empty()).sorted_by(lift => lift.shafts.count())
+
+  // A lift of no shafts keeps a pedal to itself, which is no help to any other.
+  findings = search(raising, pedals - (lifts.size - raising.size), setup.shafts)
+  best = findings.best
+    else return Plan { setup, failure: if findings.is_finished { :none_fits } else { :cut_short } }
+
+  Plan { setup: setup.retied(ties_under_each_foot(lifts, raising, best, setup.shafts)) }
+}
+
+// The lift of each pedal of a setup for one foot.
+fn lifts_of(setup: Setup) -> List<Lift> {
+  var lifts = List.filled(setup.pedals(), Lift { shafts: BitSet.new(), picks: 0 })
+  for pedal, ties in setup.tie_up {
+    for shaft, is_tied in ties {
+      if is_tied { lifts[pedal].shafts.add(shaft) }
+    }
+  }
+
+  for press in setup.pedaling { lifts[press.low].picks += 1 }
+  lifts
+}
+
+fn search(lifts: [Lift], pedals: Size, shafts: Size) -> Findings {
+  budget = if shafts <= few_shafts { Budget.unlimited() } else { Budget.new(max_work, shafts) }
+  full_search.run(lifts, pedals, budget)
+}
+
+// Two for each of the lifts, in dictionary order. `found` is for the lifts in `searched`.
+fn ties_under_each_foot(
+  lifts: [Lift],
+  searched: [Lift],
+  found: TieUp,
+  shafts: Size,
+) -> List<Thread> {
+  var pressed = Map<List<u64>, List<BitSet>>()
+  pressed[BitSet.new().key()] = [BitSet.new(), BitSet.new()]
+  for at, press in found.presses {
+    pressed[searched[at].shafts.key()] = [found.pedals[press.low], found.pedals[press.high]]
+  }
+
+  lifts.flat_map(lift => {
+    pair = pressed.get(lift.shafts.key()) else panic("a lift wasn't searched for")
+    pair
+      .sorted_by(pedal => pedal.list())
+      .map(pedal => { Frozen.of(List.filled_by(shafts, shaft => pedal.has(shaft))) })
+  })
+}

@@ -1,0 +1,102 @@
+import random
+import ./every_tie_up
+import ./samples { Blanket, drawn, sampler, summer_and_winter, twills }
+
+fn on_two_feet(grid: Grid, pedals: Size) -> Plan { Plan.new(grid, pedals, :two) }
+
+// Each pedal's shafts, counting from 1.
+fn Plan.ties(self) -> List<List<Int>> {
+  @setup.tie_up.map(
+    ties => List.filled_by(ties.size, at => at + 1).filter(shaft => ties[shaft - 1])
+  )
+}
+
+fn Plan.pedaling(self) -> Text { @setup.pedaling.map(press => press.label()).join(" ") }
+
+test "the sampler fits six pedals, with one foot for its plain weave" {
+  plan = on_two_feet(drawn(sampler), 6)
+  expect plan.ties() == [[1, 3], [2, 4], [1], [2], [3], [4]]
+  expect plan.pedaling() == "1 2 1 2 3+4 4+5 5+6 3+6 3 4 5 6"
+}
+
+test "the sampler fits four pedals, and not three" {
+  plan = on_two_feet(drawn(sampler), 4)
+  expect plan.ties() == [[1], [3], [2], [4]]
+  expect plan.pedaling() == "1+2 3+4 1+2 3+4 1+3 2+3 2+4 1+4 1 3 2 4"
+  expect on_two_feet(drawn(sampler), 3)
+    == Plan { setup: Setup.new(drawn(sampler)), failure: :none_fits }
+}
+
+test "there's no search with one foot, or with a pedal for each lift" {
+  (pedals, feet) = each((6, Feet.one), (10, Feet.two), (11, Feet.two))
+  expect Plan.new(drawn(sampler), pedals, feet) == Plan { setup: Setup.new(drawn(sampler)) }
+}
+
+test "a pick that raises nothing takes a pedal of its own" {
+  grid = drawn("{sampler} ....")
+  expect on_two_feet(grid, each(1, 4)).failure == :none_fits
+  expect on_two_feet(grid, 5).ties() == [[1], [3], [2], [4], []]
+  expect on_two_feet(grid, 5).pedaling() == "1+2 3+4 1+2 3+4 1+3 2+3 2+4 1+4 1 3 2 4 5"
+}
+
+test "two pedals may both be tied to a shaft" {
+  plan = on_two_feet(twills("##.. ###."), 4)
+  expect plan.ties() == [[1, 2], [2, 3], [3, 4], [1, 4]]
+  expect plan.pedaling() == "1 2 3 4 1+2 2+3 3+4 1+4"
+}
+
+test "of two pedals that come in together, 1, 4 is before 2" {
+  expect on_two_feet(drawn("##.# .#.. #..# ..##"), 3).ties() == [[1, 4], [2], [3, 4]]
+}
+
+// Checks all that's asked of any tie-up that's found, and returns how many picks take two pedals.
+fn expect_found(grid: Grid, pedals: Size) -> Int {
+  plan = on_two_feet(grid, pedals)
+  (setup, ties, rows) = (plan.setup, plan.ties(), grid.lines())
+  expect plan.failure is none and ties.size <= pedals and Set.of(ties).size == ties.size
+  expect setup.threading == Setup.new(grid).threading
+
+  var pressed = 0
+  for pick, press in setup.pedaling {
+    raised = Set.of(ties[press.low] + ties[press.high]).keys().sorted()
+    woven = setup.threading.map(shaft => if raised.has(shaft + 1) { "#" } else { "." })
+    expect woven.join("") == rows[pick]
+    expect press.takes_two() == not ties.has(raised)
+    expect setup.pedaling.find(press) == rows.find(rows[pick])
+
+    expect press.low <= pressed and press.high <= max(pressed, press.low + 1)
+    if press.low == pressed { expect ties[press.low] <= ties[press.high] }
+    pressed = max(pressed, press.high + 1)
+  }
+
+  expect pressed == ties.size
+  setup.picks_on_two()
+}
+
+test "summer and winter on eight shafts fits ten pedals" {
+  expect expect_found(summer_and_winter(8), 10) == 12
+}
+
+test "two twills on eight shafts fit ten pedals" {
+  expect expect_found(twills("##...... ####...."), 10) == 6
+}
+
+test "on up to four shafts, the plan is as good as any tie-up, or there's none" (seed: u32) {
+  var rng = random.new(seed)
+  picks = List.filled_by(1 + rng.below(40), _ => rng.below(16))
+  grid = Grid.new(4, picks.size, (end, pick) => (picks[pick] >> end) % 2 == 1)
+  for pedals in 1..=Set.of(picks).size {
+    if every_tie_up.fewest_on_two(picks, 4, pedals) is some(fewest) {
+      expect expect_found(grid, pedals) == fewest
+    } else {
+      expect on_two_feet(grid, pedals) == Plan { setup: Setup.new(grid), failure: :none_fits }
+    }
+  }
+}
+
+test "cloth that was woven with two feet is never said not to fit" (blanket: Blanket) {
+  grid = blanket.grid_by_two_feet()
+  if on_two_feet(grid, blanket.pedals).failure != :cut_short {
+    _ = expect_found(grid, blanket.pedals)
+  }
+}
