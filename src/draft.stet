@@ -2,12 +2,18 @@
 import ./dye { Dye }
 import ./floats { LongFloats }
 import ./grid { Axis, Cell, Grid }
+import ./plan { Failure, Feet, Plan }
 import ./setup { Setup }
 
 pub type Count = Size where it >= 1
 
-// What her loom has, and how many threads she lets a float pass.
-pub data Limits { shafts: Count = 4, pedals: Count = 6, longest_float: Count = 5 }
+// What her loom has, how many threads she lets a float pass, and how many feet she'll use at once.
+pub data Limits {
+  shafts: Count = 4,
+  pedals: Count = 6,
+  longest_float: Count = 5,
+  feet: Feet = :one,
+}
 
 pub type Limit = shafts | pedals | longest_float
 
@@ -101,15 +107,18 @@ pub fn Draft.repeat_dyes(edit self, axis: Axis, count: Count) {
   for at in count..dyes.size { dyes[at] = dyes[at - count] }
 }
 
+fn Draft.plan(self) -> Plan { Plan.new(@grid, @limits.pedals, @limits.feet) }
+
 pub type Study {
   pub readonly draft: Draft,
   pub readonly setup: Setup,
+  pub readonly failure: Failure?,  // why there's no tie-up for two feet, if one was needed
   pub readonly floats: LongFloats,
   pub readonly surplus_shafts: Set<Size>,
   pub readonly surplus_pedals: Set<Size>,
 }
-  // **Never stale.** The setup and the floats are this drawing's, under the weaver's own limit.
-  claim @setup == Setup.new(@draft.grid)
+  // **Never stale.** The setup and the floats are this drawing's, under the weaver's own limits.
+  claim @setup == @draft.plan().setup and @failure == @draft.plan().failure
   claim @setup.threading.size == @draft.grid.ends() and @setup.pedaling.size == @draft.grid.picks
   claim @floats == LongFloats.new(@draft.grid, @draft.limits.longest_float)
 
@@ -124,7 +133,7 @@ pub fn Study.new(draft: Draft) -> Study {
   claim result.surplus_shafts.size == max(result.setup.shafts - draft.limits.shafts, 0)
   claim result.surplus_pedals.size == max(result.setup.pedals() - draft.limits.pedals, 0)
 
-  loom = Setup.new(draft.grid)
+  Plan { setup: loom, failure } = draft.plan()
 
   // No shaft or pedal is idle, so `surplus` sees every one of them.
   prove setup.uses_all_of(loom.threading, loom.shafts)
@@ -135,6 +144,7 @@ pub fn Study.new(draft: Draft) -> Study {
     surplus_shafts: setup.surplus(loom.threading, draft.limits.shafts),
     surplus_pedals: setup.surplus(loom.low_pedals(), draft.limits.pedals),
     setup: loom,
+    failure,
   }
 }
 

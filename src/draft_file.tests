@@ -20,6 +20,14 @@ test "every thread's color comes back from the file" (design: Design) {
   expect draft_on_disk() == design.draft()
 }
 
+test "a file from before there were two feet has one" {
+  draft = decode(
+    `{"drawing":["#"],"warp":["gold"],"weft":["moss"],`
+      + `"limits":{"shafts":8,"pedals":10,"longest_float":3}}`
+  )
+  expect draft.limits == Limits { shafts: 8, pedals: 10, longest_float: 3, feet: :one }
+}
+
 test "a damaged file is refused" {
   saved = encode(Draft.new(drawn("#. .#")))
   expect decode(saved.replace(`"#."`, `"#"`)) fails Problem.bad_drawing

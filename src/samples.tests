@@ -1,6 +1,6 @@
 // Drawings for the other tests.
 import random
-import ./draft { Draft, Limits }
+import ./draft { Count, Draft, Limits }
 import ./dye { Dye }
 import ./grid { Axis, Grid }
 
@@ -37,6 +37,19 @@ pub fn summer_and_winter(ends: Size) -> Grid {
     2 => end >= 2
     else => end == 1 or end == 2 + pick / 4
   })
+}
+
+pub fn with_two_feet(grid: Grid, pedals: Count) -> Draft {
+  var draft = Draft.new(grid)
+  draft.limits = Limits { pedals, feet: :two }
+  draft
+}
+
+// A pick for each end, and one for each pair of ends.
+pub fn all_pairs(ends: Size) -> Grid {
+  pairs =
+    List.filled_by(ends, a => List.filled_by(a + 1, b => [a, b])).flat_map(some_pairs => some_pairs)
+  Grid.new(ends, pairs.size, (end, pick) => pairs[pick].has(end))
 }
 
 pub type Side = Int where 1 <= it <= 12

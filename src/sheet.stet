@@ -3,26 +3,20 @@ import unicode/wrapping
 import ./draft { Study }
 import ./dye { Dye }
 import ./grid { Axis }
+import ./setup { Setup }
 
 // Threads are listed in blocks of this many, so that she can keep her place.
 const block_size = 12
 
-// The most characters in a line of the threads that the loom has no shaft or pedal for.
-const list_width = 78.0
+// The most characters in a line of pedaling for two feet, or of the threads that the loom has no
+// shaft or pedal for.
+const line_width = 78
 
 pub fn lines(study: Study) -> List<Text> {
   var page = overview(study)
-  section(
-    edit page,
-    "THREADING, from the left of the drawing",
-    blocks(:warp, "Shaft", study.setup.threading.map(shaft => "{shaft + 1}")),
-  )
+  section(edit page, "THREADING, from the left of the drawing", threading(study.setup))
   section(edit page, "TIE-UP, for a loom whose pedals raise the shafts", tie_up(study.setup.tie_up))
-  section(
-    edit page,
-    "PEDALING, from the top of the drawing",
-    blocks(:weft, "Pedal", study.setup.pedaling.map(press => press.label())),
-  )
+  section(edit page, "PEDALING, from the top of the drawing", pedaling(study.setup))
   section(edit page, "COLORS", stripes(:warp, study.draft.warp) + stripes(:weft, study.draft.weft))
   section(edit page, "FLOATS longer than {study.draft.limits.longest_float}", float_list(study))
   page
@@ -52,21 +46,48 @@ fn overview(study: Study) -> List<Text> {
     page.extend(thread_list("Picks without a pedal", study.blamed_threads(:weft)))
   }
 
+  if study.failure is some(failure) { page.push(failure.message) }
+  if setup.picks_on_two() > 0 {
+    page.push("{setup.picks_on_two().with_noun("pick takes", "picks take")} two pedals at once.")
+  }
+
   page
 }
 
 fn thread_list(title: Str, threads: [Size]) -> List<Text> {
   numbers = threads.map(thread => "{thread + 1}").join(", ")
-  wrapping.at_spaces("{title}: {numbers}", list_width, word => F64(word.size))
+  wrapping.at_spaces("{title}: {numbers}", F64(line_width), word => F64(word.size))
 }
 
-// Pairs of lines, in which each thread's number stands above that of its shaft or pedal.
-fn blocks(axis: Axis, part_title: Str, parts: [Text]) -> List<Text> {
-  width = "{parts.size}".size + 2
+fn threading(setup: Setup) -> List<Text> {
+  blocks(:warp, "Shaft", setup.threading.map(shaft => "{shaft + 1}"), block_size)
+}
+
+fn pedaling(setup: Setup) -> List<Text> {
+  title = "Pedal"
+  labels = setup.pedaling.map(press => press.label())
+  room = (line_width - title.size) / column_width(labels)
+  blocks(
+    :weft,
+    title,
+    labels,
+    if setup.picks_on_two() > 0 { min(room, block_size) } else { block_size },
+  )
+}
+
+fn column_width(parts: [Text]) -> Size {
+  var widest = "{parts.size}".size
+  for part in parts { widest = max(widest, part.size) }
+  widest + 2
+}
+
+// Pairs of lines, in which each thread's number stands above its shaft or its pedals.
+fn blocks(axis: Axis, part_title: Str, parts: [Text], per_line: Size) -> List<Text> {
+  width = column_width(parts)
   var page = List<Text>()
-  for first in 0..parts.size by block_size {
+  for first in 0..parts.size by per_line {
     var upper = axis.thread_title.pad_end(part_title.size), lower = "{part_title}"
-    for thread in first..min(first + block_size, parts.size) {
+    for thread in first..min(first + per_line, parts.size) {
       upper.add("{thread + 1}".pad_start(width))
       lower.add(parts[thread].pad_start(width))
     }

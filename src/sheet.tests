@@ -1,6 +1,8 @@
 import ./draft { Draft }
 import ./grid { Grid }
-import ./samples { Blanket, Design, Few, Sketch, diagonal, drawn, slipped_twill }
+import ./samples {
+  Blanket, Design, Few, Sketch, all_pairs, diagonal, drawn, sampler, slipped_twill, with_two_feet,
+}
 import ./screen { after, type_into }
 import ./walk
 
@@ -45,19 +47,21 @@ fn numbers(line: Str) -> List<Int> {
 
 // Follows the printed words as a weaver would.
 fn weave(page: [Text]) -> Grid {
-  var threading = List<Int>(), pedaling = List<Int>(), raised = Map<Int, List<Int>>()
+  var threading = List<Int>(), pedaling = List<List<Int>>(), raised = Map<Int, List<Int>>()
   for line in page {
     if line.cut_text(" raises ") is (pedal, some(shafts)) {
       raised[numbers(pedal)[0]] = numbers(shafts)
     } else if line.starts_with("Shaft ") {
       threading.append(numbers(line))
     } else if line.starts_with("Pedal ") {
-      pedaling.append(numbers(line))
+      pedaling.append(line.words().list()[1..].map(word => numbers(word.replace("+", " "))))
     }
   }
 
   Grid.new(threading.size, pedaling.size, (end, pick) => {
-    (raised.get(pedaling[pick]) else panic("a pedal isn't in the tie-up")).has(threading[end])
+    pedaling[pick].any(pedal => {
+      (raised.get(pedal) else panic("a pedal isn't in the tie-up")).has(threading[end])
+    })
   })
 }
 
@@ -192,4 +196,67 @@ test "each shaft and pedal is printed under the number of its own thread" (blank
   for end, shaft in study.setup.threading { expect threading.get(end) == shaft }
   for pick, pedal in study.setup.low_pedals() { expect pedaling.get(pick) == pedal }
   expect weave(page) == blanket.grid()
+}
+
+fn sheet_for_two_feet(grid: Grid, pedals: Size) -> List<Text> {
+  lines(Study.new(with_two_feet(grid, pedals)))
+}
+
+test "the sheet counts the picks that take two pedals, and writes both" {
+  page = sheet_for_two_feet(drawn(sampler), 6)
+  expect page[0] == "One repeat is 4 ends × 12 picks, on 4 shafts and 6 pedals."
+  expect section_of(page, "One repeat") == ["4 picks take two pedals at once."]
+  expect section_of(page, "PEDALING") == [
+    "Pick     1    2    3    4    5    6    7    8    9   10   11   12",
+    "Pedal    1    2    1    2  3+4  4+5  5+6  3+6    3    4    5    6",
+  ]
+}
+
+test "too many shafts don't stop the search" {
+  expect section_of(sheet_for_two_feet(drawn("#.... .#... ..#.. ...#. ##..."), 4), "One repeat")
+    == [
+      "Too many shafts: the loom has 4.",
+      "Ends without a shaft: 5",
+      "1 pick takes two pedals at once.",
+    ]
+}
+
+test "with a pedal for each lift, the sheet is the one for one foot" {
+  var one_foot = Draft.new(drawn(sampler))
+  one_foot.limits.pedals = 10
+  expect sheet_for_two_feet(drawn(sampler), 10) == lines(Study.new(one_foot))
+}
+
+test "the sheet says when no tie-up fits" {
+  expect section_of(sheet_for_two_feet(drawn(sampler), 3), "One repeat") == [
+    "Too many pedals: the loom has 3.",
+    "Picks without a pedal: 6, 7, 8, 9, 10, 11, 12",
+    "No tie-up fits, even with two feet.",
+  ]
+}
+
+test "weaving by the sheet with two feet gives the drawing" (blanket: Blanket) {
+  grid = blanket.grid_by_two_feet()
+  expect weave(sheet_for_two_feet(grid, blanket.pedals)) == grid
+}
+
+// The column of each word's last character.
+fn word_ends(line: Str) -> List<Int> {
+  List
+    .filled_by(line.size, at => at)
+    .filter(at => line[at] != ' ' and (line.get(at + 1) else ' ') == ' ')
+}
+
+test "long pairs of pedals stand under their picks, in lines of at most 78 characters" {
+  page = sheet_for_two_feet(all_pairs(11), 11)
+  expect weave(page) == all_pairs(11) and page.any(line => line.contains(" 10+11"))
+
+  var picks = List<Int>()
+  for at, line in page {
+    if not line.starts_with("Pick  ") { continue }
+    expect line.size <= 78 and word_ends(line)[1..] == word_ends(page[at + 1])[1..]
+    picks.append(numbers(line))
+  }
+
+  expect picks == List.filled_by(66, at => at + 1)
 }
