@@ -5,6 +5,7 @@ import ./app { App }
 import ./draft { Draft, Study }
 import ./grid { Cell }
 import ./review { Review }
+import ./setup { Setup }
 import ./stamp { Block }
 
 // Two columns of a terminal make a cell that's about square.
@@ -47,13 +48,18 @@ fn Layout.new(study: Study, cursor: Cell, columns: Size, rows: Size) -> Layout {
   plots_threading = grid.picks + setup.shafts <= height
   plots_pedaling = (grid.ends() + setup.pedals()) * cell_width <= width
   Layout {
-    ends: Window.around(cursor.end, grid.ends(), (width - digits(setup.pedals())) / cell_width),
+    ends: Window.around(cursor.end, grid.ends(), (width - label_width(setup)) / cell_width),
     picks: Window.around(cursor.pick, grid.picks, height - digits(setup.shafts)),
     cursor,
     margin,
     plots_threading,
     plots_pedaling,
   }
+}
+
+// The room that the pedaling needs where it's written as numbers.
+fn label_width(setup: Setup) -> Size {
+  if setup.picks_on_two() > 0 { 2 * digits(setup.pedals()) + 1 } else { digits(setup.pedals()) }
 }
 
 // The margin holds the numbers of the picks and the shafts, a space, and the weft's colors.

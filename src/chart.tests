@@ -1,6 +1,8 @@
+import ./draft { Draft }
 import ./grid { Cell, Grid, Thread }
-import ./press { Press }
-import ./samples { Blanket, Design, Parts, Span, diagonal, drawn }
+import ./samples {
+  Blanket, Design, Parts, Span, all_pairs, diagonal, drawn, sampler, twills, with_two_feet,
+}
 import ./screen { after, type_into }
 import ./walk { is_in_long_float }
 
@@ -16,8 +18,8 @@ test "a loom that's set up from the screen weaves the drawing" (design: Design) 
   chart = type_into(draft, "", (80, 40)).chart()
   expect chart.ends.size == draft.grid.ends() and chart.picks.size == draft.grid.picks
   for cell in chart.cells() {
-    expect chart.raises(chart.pedal_of(cell.pick), chart.shaft_of(cell.end))
-      == draft.grid.is_over(cell.end, cell.pick)
+    expect chart.pedals_of(cell.pick).map(pedal => chart.raises(pedal, chart.shaft_of(cell.end)))
+      == [some(draft.grid.is_over(cell.end, cell.pick))]
   }
 
   expect chart.ends.map(end => chart.end_color(end)) == draft.warp.map(dye => dye.color)
@@ -25,13 +27,19 @@ test "a loom that's set up from the screen weaves the drawing" (design: Design) 
 }
 
 fn expect_true_chart(grid: Grid, keys: Str, terminal: Terminal) {
-  outcome = after(grid, keys, terminal.size)
+  expect_true_chart_of(Draft.new(grid), keys, terminal)
+}
+
+fn expect_true_chart_of(draft: Draft, keys: Str, terminal: Terminal) {
+  grid = draft.grid
+  outcome = type_into(draft, keys, terminal.size)
   chart = outcome.chart()
   setup = outcome.app.study.setup
   expect chart.cells().has(outcome.app.cursor)
   for end in chart.ends { expect chart.shaft_of(end) == setup.threading[end] }
   for pick in chart.picks {
-    expect Press.one(chart.pedal_of(pick)) == setup.pedaling[pick]
+    press = setup.pedaling[pick]
+    expect chart.pedals_of(pick) == Set.of([press.low, press.high]).keys()
   }
 
   for cell in chart.cells() {
@@ -167,4 +175,44 @@ test "the ends that would change are yellow, and those that they'd match are cya
 test "a wide drawing is shown whole, with its tie-up, if the screen has room" {
   chart = after(Grid.new(50, 8, (end, pick) => end % 8 == pick), "", Terminal.wide.size).chart()
   expect chart.ends.size == 50 and chart.raises(7, 7) == true
+}
+
+test "a loom that's set up from the screen for two feet weaves the drawing" {
+  (grid, pedals) = each((drawn(sampler), 6), (drawn("{sampler} ...."), 5), (twills("##.. ###."), 4))
+  chart = type_into(with_two_feet(grid, pedals), "").chart()
+  expect chart.picks.size == grid.picks and chart.picks.any(pick => chart.pedals_of(pick).size == 2)
+  for cell in chart.cells() {
+    shaft = chart.shaft_of(cell.end)
+    expect chart.pedals_of(cell.pick).any(pedal => chart.raises(pedal, shaft) == true)
+      == grid.is_over(cell.end, cell.pick)
+    expect not chart.blames_pick(cell.pick)
+  }
+}
+
+fn widened(tile: Grid, ends: Size) -> Grid {
+  Grid.new(ends, tile.picks, (end, pick) => tile.is_over(end % tile.ends(), pick))
+}
+
+test "beside a wide drawing, both pedals are written in full" {
+  outcome = type_into(with_two_feet(widened(twills("##.. ###."), 200), 4), "")
+  chart = outcome.chart()
+  expect chart.picks.map(pick => chart.pedals_of(pick))
+    == [[0], [1], [2], [3], [0, 1], [1, 2], [2, 3], [0, 3]]
+  expect ["1+2", "2+3", "3+4", "1+4"].all(label => outcome.shows(label))
+}
+
+test "neither pedal is cut off as a drawing outgrows the screen" {
+  expect_true_chart_of(with_two_feet(widened(drawn(sampler), each(16..32)), 6), "", :usual)
+}
+
+test "two pedals of two digits each are written in full" {
+  draft = with_two_feet(widened(all_pairs(11), 200), 11)
+  expect_true_chart_of(draft, "k", each(Terminal.all))
+  expect type_into(draft, "k").shows("10+11")
+}
+
+test "the status line gives both pedals" {
+  draft = with_two_feet(drawn(sampler), 6)
+  expect type_into(draft, "jjjj").shows("End 1 (shaft 1) is over pick 5 (pedals 3+4).")
+  expect type_into(draft, "").shows("End 1 (shaft 1) is over pick 1 (pedal 1).")
 }

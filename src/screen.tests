@@ -115,17 +115,24 @@ fn is_setup_mark(spot: Spot) -> Bool {
   spot.char == '·' or (spot.char is '█' | '0'..='9' and spot.style.color is not :usual)
 }
 
-// A shaft or a pedal is either plotted, as the one solid cell in its line, or written as a number.
-fn part_in(line: [Spot], cell_width: Size) -> Size {
+// A shaft is either plotted, as the one solid cell in its line, or written as a number.
+pub fn Chart.shaft_of(self, end: Size) -> Size {
+  line = @below(@column(end))
   if line[0].char.is_digit() { return number_in(line) - 1 }
-  expect line.count(spot => spot.char == '█') == cell_width
-  (line.find_where(spot => spot.char == '█') else panic("nothing is plotted")) / cell_width
+  expect line.count(spot => spot.char == '█') == 1
+  line.find_where(spot => spot.char == '█') else panic("nothing is plotted")
 }
 
-pub fn Chart.shaft_of(self, end: Size) -> Size { part_in(@below(@column(end)), 1) }
+// Pedals are either plotted, as solid cells two columns wide, or written as in 3 or 3+4.
+pub fn Chart.pedals_of(self, pick: Size) -> List<Size> {
+  line = @spots[@row(pick)][@gap_column() + 1..]
+  if line[0].char.is_digit() {
+    return line.split_where(spot => spot.char == '+').map(digits => Size(number_in(digits) - 1))
+  }
 
-pub fn Chart.pedal_of(self, pick: Size) -> Size {
-  part_in(@spots[@row(pick)][@gap_column() + 1..], 2)
+  pedals = List.filled_by(line.size / 2, at => Size(at)).filter(at => line[2 * at].char == '█')
+  expect not pedals.is_empty() and line.count(spot => spot.char == '█') == 2 * pedals.size
+  pedals
 }
 
 // Returns none if the tie-up isn't plotted.

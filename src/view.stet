@@ -215,7 +215,9 @@ fn cursor_report(app: App) -> Text {
 
   setup = app.study.setup
   end = "End {app.cursor.end + 1} (shaft {setup.threading[app.cursor.end] + 1})"
-  pick = "pick {app.cursor.pick + 1} (pedal {setup.pedaling[app.cursor.pick].label()})"
+  press = setup.pedaling[app.cursor.pick]
+  noun = if press.takes_two() { "pedals" } else { "pedal" }
+  pick = "pick {app.cursor.pick + 1} ({noun} {press.label()})"
   "{end} is {if app.is_over_at_cursor() { "over" } else { "under" }} {pick}."
 }
 
