@@ -8,11 +8,11 @@ const page = """
           u undoes, U redoes
   Size    e adds an end, E removes it; p adds a pick, P removes it
   Stamp   s holds a stamp; v selects a block to make your own
-          With a stamp in hand:
-            Tab motif   m mirror   r repeat   Space press it
-            x y flip it   o swap over and under
+          With a stamp in hand:  Tab motif   m mirror   r repeat
+            Space press it   x y flip it   o swap over and under
             e p grow the drawing by one stamp's ends or picks
   Loom    - + shafts  [ ] pedals  < > longest float  m suggests merges
+          f switches between one foot and two feet on the pedals
   Find    the next:  n long float   b end with a !   B pick with a !
   Cloth   c colors the threads; w fills the screen with cloth
   Print   i shows the instructions; to print them: loom --print FILE

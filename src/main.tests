@@ -5,7 +5,7 @@ import tasks
 import unix { FakeTerminal, SignalKind }
 import extra/tui
 import ./draft { Draft }
-import ./samples { Design, drawn }
+import ./samples { Design, drawn, sampler }
 import ./screen { type_into }
 
 with Env = FakeEnv { vars: Map(), arguments: ["scarf.json"] },
@@ -47,6 +47,18 @@ test "each edit is in the file within a second, and so is its undoing" {
   )
   expect saved == [flipped, "....##..##..", flipped, "##..##..##..", flipped]
   expect exit_code == 0 and not Stdout.out.contains("Not saved")
+}
+
+test "f is saved, and --print then gives the setup that was on the screen" {
+  run_as_written()
+  draft = Draft.new(drawn(sampler))
+  io.save("scarf.json", draft_file.encode(draft))
+  Stdin.after(100ms, "fuUq")
+  expect main() == 0
+
+  Env.arguments = ["--print", "scarf.json"]
+  expect main() == 0 and Stdout.out.contains("and 6 pedals.\n4 picks take two pedals at once.\n")
+  expect Stdout.out.contains(sheet.lines(type_into(draft, "f").app.study.value).join("\n"))
 }
 
 test "just looking makes no file" {

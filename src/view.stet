@@ -38,6 +38,7 @@ pub fn show(edit app: App) {
     :reading(page) => ui.scroll_list("sheet", page.value.size, at => ui.text(page.value[at]))
   }
 
+  if app.draft().limits.feet is :two { two_feet_report(app.study.value) }
   if app.mode is not :painting and ui.is_pressed(:escape, help: "back") { app.mode = :painting }
   if ui.is_pressed(:char('q'), help: if app.mode is :painting { "quit" } else { "" }) { ui.quit() }
   if ui.is_pressed(:char('?'), help: "keys") { app.is_showing_help = true }
@@ -49,7 +50,7 @@ pub fn warning(text: Str) { ui.text(text, style: alarm) }
 
 fn painting(edit app: App) {
   workbench(app)
-  ui.text(cursor_report(app))
+  ui.text(cursor_report(app) + offer_of_two_feet(app.study.value))
   movement_keys(edit app)
   painting_keys(edit app)
   loom_keys(edit app)
@@ -188,6 +189,24 @@ fn reading(text: Str, is_trouble: Bool) -> Run {
   if is_trouble { Run { text: "  {text}!", style: alarm } } else { Run { text: "  {text} " } }
 }
 
+// This shares the cursor's line, so that the chart doesn't lose a row whenever the pedals run out.
+fn offer_of_two_feet(study: Study) -> Text {
+  limits = study.draft.limits
+  if limits.feet is :one and study.setup.pedals() > limits.pedals {
+    "  Press f for two feet."
+  } else {
+    ""
+  }
+}
+
+fn two_feet_report(study: Study) {
+  if study.failure is some(failure) {
+    warning("Two feet are allowed. {failure.message}")
+  } else {
+    ui.text("Two feet are allowed.")
+  }
+}
+
 // The chart, with the cloth beside it in the width that's left.
 fn workbench(app: App) {
   ui.with_size((columns, _) => ui.row(gap: 2, () => {
@@ -265,6 +284,9 @@ fn loom_keys(edit app: App) {
   limit_keys(edit app, :shafts, '-', '+')
   limit_keys(edit app, :pedals, '[', ']')
   limit_keys(edit app, :longest_float, '<', '>')
+  if ui.is_pressed(:char('f')) {
+    app.change((edit draft) => draft.limits.feet = draft.limits.feet.other())
+  }
 }
 
 fn limit_keys(edit app: App, limit: Limit, fewer: Char, more: Char) {

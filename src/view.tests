@@ -1,7 +1,9 @@
 import random
 import ./draft { Draft, Limits }
 import ./grid { Grid }
-import ./samples { Blanket, Design, Few, Side, Sketch, diagonal, drawn, slipped_twill }
+import ./samples {
+  Blanket, Design, Few, Side, Sketch, diagonal, drawn, sampler, slipped_twill, with_two_feet,
+}
 import ./screen { after, render, type_into }
 import ./walk
 
@@ -426,7 +428,55 @@ test "? lists the keys, and closing the list keeps the stamp in hand" {
   outcome = after(diagonal(4), "s?")
   expect outcome.shows("arrows or h j k l") and outcome.shows("the corner between them.")
   expect outcome.shows("b end with a !") and outcome.shows("B pick with a !")
+  expect outcome.shows("f switches between one foot and two")
   expect outcome.shows("4 ends × 4 picks  Shafts: 4 of 4")  // The top line isn't covered.
   expect after(diagonal(4), "s?\x1b").app.mode is :stamping
   expect not after(diagonal(4), "s?\x1b").shows("arrows")
+}
+
+test "f fits the sampler to six pedals, and can be undone" {
+  grid = drawn(sampler)
+  for keys in ["", "fu", "ff"] {
+    one_foot = after(grid, keys)
+    expect one_foot.shows("Pedals: 10 of 6!") and one_foot.shows("Press f for two feet.")
+    expect not one_foot.shows("Two feet are allowed.")
+  }
+
+  for keys in ["f", "fuU", "fB"] {
+    two_feet = after(grid, keys)
+    expect two_feet.shows("Pedals: 6 of 6") and two_feet.shows("Two feet are allowed.")
+    expect not two_feet.shows("!")
+      and not two_feet.shows("Press f")
+      and not two_feet.shows("tie-up")
+    expect two_feet.app.cursor == Cell { end: 0, pick: 0 }
+  }
+}
+
+test "f works only while painting, and is offered only where it would help" {
+  outcome = after(drawn(sampler), each("v", "s", "m", "c", "w", "i", "]]]]f") + "f")
+  expect outcome.app.draft().limits.feet is :one and not outcome.shows("Press f")
+}
+
+test "two feet are shown in every mode, and survive a stamp and a merge" {
+  keys = each("v", "s", "m", "c", "w", "i", "srrr ", "m\r")
+  expect after(drawn(sampler), "f" + keys).shows("Two feet are allowed.")
+}
+
+test "if no tie-up fits, the screen says so, and blames the picks that it would with one foot" {
+  outcome = after(drawn(sampler), "f[[[")
+  expect outcome.shows("Pedals: 10 of 3!") and outcome.shows("No tie-up fits, even with two feet.")
+  expect not outcome.shows("Press f")
+  chart = outcome.chart()
+  expect chart.picks.filter(pick => chart.blames_pick(pick)) == [5, 6, 7, 8, 9, 10, 11]
+}
+
+test "a suggestion counts the pedals of the tie-up for two feet" {
+  grid = drawn("#.#.. .#.#. #.#.# .#.#. ##..# .##.. ..##. #..## #...# .#... ..#.. ...#.")
+  preview = type_into(with_two_feet(grid, 4), "m")
+  expect preview.shows("No tie-up fits") and preview.shows("make end 1 like end 5.")
+  expect preview.shows("Shafts 5 → 4, pedals 11 → 4")
+
+  merged = type_into(with_two_feet(grid, 4), "m\r")
+  expect merged.shows("Pedals: 4 of 4") and merged.app.study.setup.picks_on_two() == 7
+  expect type_into(with_two_feet(grid, 4), "m\rm").shows("Shafts 4 → 3, pedals 4 → ")
 }
