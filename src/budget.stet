@@ -7,9 +7,9 @@ pub data Spent {}
 
 pub fn Budget.unlimited() -> Budget { Budget { left: none, price: 0 } }
 
-// A comparison of two sets of shafts has a fixed cost, and a cost for each word of their bits.
+// A comparison of two sets of shafts has a fixed cost, and one that grows with their bits.
 pub fn Budget.new(work: Size, shafts: Size) -> Budget {
-  Budget { left: work, price: 3 + shafts.ceil_div(64) }
+  Budget { left: work, price: 4 + shafts / 128 }
 }
 
 // Making a new set or list takes about as long as this many comparisons.

@@ -1,25 +1,13 @@
 import random
 import ./every_tie_up
-
-fn lifts_of(picks: [Int]) -> List<Lift> {
-  Set.of(picks).keys().map(bits => Lift {
-    shafts: BitSet.of_words([u64(bits)]),
-    picks: picks.count(pick => pick == bits),
-  })
-}
+import ./sample_lifts { expect_to_weave, lifts_of }
 
 fn expect_the_best(picks: [Int], shafts: Size, available: Size) {
   lifts = lifts_of(picks)
   findings = run(lifts, available, Budget.unlimited())
   expect findings.is_finished
   expect findings.best?.picks_on_two == every_tie_up.fewest_on_two(picks, shafts, available)
-
-  best = findings.best else return
-  expect best.pedals.size <= available
-  for at, press in best.presses {
-    expect Set.of(best.pedals[press.low].list() + best.pedals[press.high].list())
-      == Set.of(lifts[at].shafts.list())
-  }
+  if findings.best is some(best) { expect_to_weave(best, lifts, available) }
 }
 
 test "every set of lifts on three shafts gets the best tie-up, or has none" {

@@ -5,6 +5,7 @@ import ./budget { Budget }
 import ./full_search { Findings }
 import ./grid { Grid, Thread }
 import ./setup { Setup }
+import ./swap_search
 import ./tie_up { Lift, TieUp }
 
 pub type Feet = one | two
@@ -24,10 +25,10 @@ pub data Plan { setup: Setup, failure: Failure? = none }
 // On up to this many shafts, the search always finishes.
 const few_shafts = 4
 
-// What a search may do on more. A key can make two plans, as Enter does when it takes a merge and
-// suggests the next, and both have to fit in half a second. A change here can change the setup for
-// a drawing that's already on a loom.
-const max_work = 40_000_000
+// What each of the two searches may do on more. A key can make two plans, as Enter does when it
+// takes a merge and suggests the next, and both have to fit in half a second. A change here can
+// change the setup for a drawing that's already on a loom.
+const max_work = 25_000_000
 
 pub fn Plan.new(grid: Grid, pedals: Size, feet: Feet) -> Plan uses nothing {
   require pedals >= 1
@@ -61,7 +62,11 @@ fn lifts_of(setup: Setup) -> List<Lift> {
 
 fn search(lifts: [Lift], pedals: Size, shafts: Size) -> Findings {
   budget = if shafts <= few_shafts { Budget.unlimited() } else { Budget.new(max_work, shafts) }
-  full_search.run(lifts, pedals, budget)
+  findings = full_search.run(lifts, pedals, budget)
+  if findings.is_finished { return findings }
+
+  swapped = swap_search.run(lifts, pedals, budget)
+  Findings { best: tie_up.better(findings.best, swapped), is_finished: false }
 }
 
 // Two for each of the lifts, in dictionary order. `found` is for the lifts in `searched`.

@@ -1,6 +1,6 @@
 import random
 import ./every_tie_up
-import ./samples { Blanket, drawn, sampler, summer_and_winter, twills }
+import ./samples { Blanket, drawn, sampler, summer_and_winter, tangle, twills }
 
 fn on_two_feet(grid: Grid, pedals: Size) -> Plan { Plan.new(grid, pedals, :two) }
 
@@ -99,4 +99,22 @@ test "cloth that was woven with two feet is never said not to fit" (blanket: Bla
   if on_two_feet(grid, blanket.pedals).failure != :cut_short {
     _ = expect_found(grid, blanket.pedals)
   }
+}
+
+test "a search that's cut short uses the best tie-up that it found" {
+  expect expect_found(summer_and_winter(16), 18) == 28
+
+  // Every pick of the last two twills is two picks of the first.
+  grid = twills("##.#............ ##.###.#........ ##.#..##.#......")
+  expect expect_found(grid, 18) == 30
+}
+
+test "a tie-up is found for cloth that was woven with two feet on 16 shafts and 14 pedals" {
+  blanket = Blanket { ends: 16, picks: 50, shafts: 16, pedals: 14, seed: each(1, 2, 3, 4, 5) }
+  _ = expect_found(blanket.grid_by_two_feet(), 14)
+}
+
+test "a search that's cut short with nothing doesn't say that none fits" {
+  expect on_two_feet(tangle(), 14) == Plan { setup: Setup.new(tangle()), failure: :cut_short }
+  expect on_two_feet(tangle(), each(5, 6)).failure == :none_fits
 }

@@ -45,6 +45,12 @@ pub fn with_two_feet(grid: Grid, pedals: Count) -> Draft {
   draft
 }
 
+// Twenty random picks on twenty shafts. For 14 pedals, the search can't settle it either way.
+pub fn tangle() -> Grid {
+  var rng = random.new(1)
+  Grid.new(20, 20, (_, _) => rng.below(2) == 0)
+}
+
 // A pick for each end, and one for each pair of ends.
 pub fn all_pairs(ends: Size) -> Grid {
   pairs =

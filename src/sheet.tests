@@ -1,7 +1,8 @@
 import ./draft { Draft }
 import ./grid { Grid }
 import ./samples {
-  Blanket, Design, Few, Sketch, all_pairs, diagonal, drawn, sampler, slipped_twill, with_two_feet,
+  Blanket, Design, Few, Sketch, all_pairs, diagonal, drawn, sampler, slipped_twill, tangle,
+  with_two_feet,
 }
 import ./screen { after, type_into }
 import ./walk
@@ -259,4 +260,12 @@ test "long pairs of pedals stand under their picks, in lines of at most 78 chara
   }
 
   expect picks == List.filled_by(66, at => at + 1)
+}
+
+test "the sheet says when the search was cut short" {
+  var one_foot = Draft.new(tangle())
+  one_foot.limits.pedals = 14
+  expect section_of(sheet_for_two_feet(tangle(), 14), "One repeat")
+    == section_of(lines(Study.new(one_foot)), "One repeat")
+      + ["No tie-up was found for two feet, but there may be one."]
 }

@@ -26,6 +26,12 @@ pub fn TieUp.new(lifts: [Lift], take pedals: List<BitSet>, take presses: List<Pr
   TieUp { pedals, presses, picks_on_two }
 }
 
+// The first wins a tie.
+pub fn better(take first: TieUp?, take second: TieUp?) -> TieUp? {
+  to_beat = first?.picks_on_two else return second
+  if second?.picks_on_two is some(count) and count < to_beat { second } else { first }
+}
+
 pub fn without(shafts: BitSet, others: BitSet) -> BitSet {
   var rest = copy shafts
   rest.remove_all(others)

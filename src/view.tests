@@ -2,7 +2,8 @@ import random
 import ./draft { Draft, Limits }
 import ./grid { Grid }
 import ./samples {
-  Blanket, Design, Few, Side, Sketch, diagonal, drawn, sampler, slipped_twill, with_two_feet,
+  Blanket, Design, Few, Side, Sketch, diagonal, drawn, sampler, slipped_twill, tangle,
+  with_two_feet,
 }
 import ./screen { after, render, type_into }
 import ./walk
@@ -479,4 +480,16 @@ test "a suggestion counts the pedals of the tie-up for two feet" {
   merged = type_into(with_two_feet(grid, 4), "m\r")
   expect merged.shows("Pedals: 4 of 4") and merged.app.study.setup.picks_on_two() == 7
   expect type_into(with_two_feet(grid, 4), "m\rm").shows("Shafts 4 → 3, pedals 4 → ")
+}
+
+test "the screen says when the search was cut short" {
+  outcome = type_into(with_two_feet(tangle(), 14), each("", "m"))
+  expect outcome.shows("No tie-up was found for two feet, but there may be one.")
+  expect outcome.shows("Pedals: 20 of 14!") and not outcome.shows("fits") and not outcome.shows("…")
+}
+
+test "a search that's cut short gives the same setup, whatever edits led there" {
+  grid = Blanket { ends: 16, picks: 50, shafts: 16, pedals: 14, seed: 1 }.grid_by_two_feet()
+  edited = type_into(with_two_feet(grid, 15), "pP[c3").app.study.setup
+  expect edited.picks_on_two() > 0 and edited == Study.new(with_two_feet(grid, 14)).setup
 }
