@@ -1,0 +1,65 @@
+#!/usr/bin/env python3
+"""Prints drawings of up to 1,000 by 1,000 for two feet with the built program, weaves by the
+instructions, and times the search."""
+import json
+import os
+import random
+import re
+import resource
+import subprocess
+
+SIZE = 1000
+PROGRAM = os.environ["PROGRAM"]
+
+# A key may take half a second longer, and Enter on a merge makes two searches.
+SECONDS_TO_SEARCH = 0.25
+
+FOUND = "two pedals at once."
+NONE_FITS = "No tie-up fits, even with two feet."
+CUT_SHORT = "No tie-up was found for two feet, but there may be one."
+
+
+def print_sheet(drawing, pedals, feet):
+    """Returns the sheet, and the least processor time that it took in three runs."""
+    with open("large.json", "w") as file:
+        limits = {"pedals": pedals, "feet": feet, "longest_float": SIZE}
+        warp, weft = ["gold"] * len(drawing[0]), ["moss"] * len(drawing)
+        json.dump({"drawing": drawing, "warp": warp, "weft": weft, "limits": limits}, file)
+
+    sheets, times = set(), []
+    for _ in range(3):
+        before = resource.getrusage(resource.RUSAGE_CHILDREN).ru_utime
+        sheets.add(subprocess.check_output([PROGRAM, "--print", "large.json"], encoding="utf-8"))
+        times.append(resource.getrusage(resource.RUSAGE_CHILDREN).ru_utime - before)
+    assert len(sheets) == 1, "the same drawing got different sheets"
+    return sheets.pop(), min(times)
+
+
+def weave(sheet):
+    threading = " ".join(re.findall(r"^Shaft([ \d]+)$", sheet, re.M)).split()
+    pedaling = " ".join(re.findall(r"^Pedal([ \d+]+)$", sheet, re.M)).split()
+    ties = re.findall(r"^Pedal (\d+) raises (.*)$", sheet, re.M)
+    raised = {pedal: set(re.findall(r"\d+", shafts)) for pedal, shafts in ties}
+    lifts = [set().union(*(raised[pedal] for pedal in press.split("+"))) for press in pedaling]
+    return ["".join("#" if shaft in lift else "." for shaft in threading) for lift in lifts]
+
+
+def check(name, picks, ends, pedals, verdict):
+    drawing = [f"{pick:0{ends}b}".replace("1", "#").replace("0", ".") for pick in picks]
+    _, time_for_one = print_sheet(drawing, pedals, "one")
+    sheet, time_for_two = print_sheet(drawing, pedals, "two")
+    assert verdict in sheet, name
+    assert weave(sheet) == drawing, name
+    assert max(map(len, re.findall(r"^(?:Pick|Pedal)[ \d+]+$", sheet, re.M))) <= 78, name
+    assert time_for_two - time_for_one < SECONDS_TO_SEARCH, (name, time_for_one, time_for_two)
+
+
+random.seed(1)
+noise = [random.getrandbits(SIZE) for _ in range(SIZE)]
+check("noise on a small loom", noise, SIZE, 6, NONE_FITS)
+check("noise on a huge loom", noise, SIZE, SIZE - 1, CUT_SHORT)
+check("each pick within the next", [(2 << pick) - 1 for pick in range(SIZE)], SIZE, 500, CUT_SHORT)
+check("nearly every lift of ten shafts", random.sample(range(1024), SIZE), 10, 100, FOUND)
+
+unions = [random.choice(noise[:120]) | random.choice(noise[:120]) for _ in range(SIZE - 120)]
+check("woven with two feet", noise[:120] + unions, SIZE, 120, FOUND)
