@@ -5,6 +5,8 @@ pub type Budget { left: Int?, price: Int }
 
 pub data Spent {}
 
+pub spec fn Budget.is_unlimited(self) -> Bool { @left is none }
+
 pub fn Budget.unlimited() -> Budget { Budget { left: none, price: 0 } }
 
 // A comparison of two sets of shafts has a fixed cost, and one that grows with their bits.

@@ -135,14 +135,19 @@ pub fn Study.new(draft: Draft) -> Study {
 
   Plan { setup: loom, failure } = draft.plan()
 
-  // No shaft or pedal is idle, so `surplus` sees every one of them.
+  // No shaft or pedal is idle, so `surplus` sees every one of them. A setup that has too many
+  // pedals is always for one foot.
   prove setup.uses_all_of(loom.threading, loom.shafts)
-  prove setup.uses_all_of(loom.low_pedals(), loom.pedals())
+  prove loom.pedals() <= draft.limits.pedals or setup.uses_all_of(loom.low_pedals(), loom.pedals())
   Study {
     draft,
     floats: LongFloats.new(draft.grid, draft.limits.longest_float),
     surplus_shafts: setup.surplus(loom.threading, draft.limits.shafts),
-    surplus_pedals: setup.surplus(loom.low_pedals(), draft.limits.pedals),
+    surplus_pedals: if loom.pedals() <= draft.limits.pedals {
+      Set()
+    } else {
+      setup.surplus(loom.low_pedals(), draft.limits.pedals)
+    },
     setup: loom,
     failure,
   }

@@ -12,6 +12,8 @@ pub data Findings { best: TieUp?, is_finished: Bool }
 
 // The lifts all differ, and each raises something. It's quickest if the smallest come first.
 pub fn run(lifts: [Lift], available: Size, budget: Budget) -> Findings {
+  claim if budget.is_unlimited() { result.is_finished }
+
   if lifts.size > presses_on(available) { return Findings { best: none, is_finished: true } }
 
   var search = Search { lifts, available, budget, presses: lifts.map(_ => none) }
@@ -37,6 +39,8 @@ type Search {
 
 // Tries each press for one more lift, and goes on from there. It fails if the budget is spent.
 fn Search.go_on(edit self, pedals: [Pedal], picks_on_two: Int) {
+  claim if (old @budget).is_unlimited() { succeeds and @budget.is_unlimited() }
+
   @budget.spend(@lifts.size + 4 * allocation)
   waiting = List.filled_by(@lifts.size, at => Size(at)).filter(at => @presses[at] is none)
   if @best?.picks_on_two is some(to_beat) {
@@ -51,6 +55,8 @@ fn Search.go_on(edit self, pedals: [Pedal], picks_on_two: Int) {
 
   choice = @hardest_choice(waiting, pedals) else return
   for press in choice.presses {
+    invariant if (old @budget).is_unlimited() { @budget.is_unlimited() }
+
     @budget.spend(@lifts.size)
     if @presses.has(press) { continue }
 

@@ -33,6 +33,25 @@ const max_work = 25_000_000
 pub fn Plan.new(grid: Grid, pedals: Size, feet: Feet) -> Plan uses nothing {
   require pedals >= 1
 
+  // **Exact,** with one foot or two, and with no pedal that's idle or tied like another.
+  claim result.setup.weaves(grid) and result.setup.wastes_no_pedal()
+
+  // **The threading never changes.**
+  claim result.setup.shafts == Setup.new(grid).shafts
+  claim result.setup.threading == Setup.new(grid).threading
+
+  // **Two feet only where they're allowed and needed.** Then the pedals fit, or she's told why not.
+  claim if feet is :one or Setup.new(grid).pedals() <= pedals {
+    result.setup == Setup.new(grid) and result.failure is none
+  } else if result.failure is none {
+    result.setup.pedals() <= pedals
+  } else {
+    result.setup == Setup.new(grid)
+  }
+
+  // **On up to four shafts, she's never left in doubt.**
+  claim result.setup.shafts > 4 or result.failure != :cut_short
+
   setup = Setup.new(grid)
   if feet is :one or setup.pedals() <= pedals { return Plan { setup } }
 
@@ -44,7 +63,9 @@ pub fn Plan.new(grid: Grid, pedals: Size, feet: Feet) -> Plan uses nothing {
   best = findings.best
     else return Plan { setup, failure: if findings.is_finished { :none_fits } else { :cut_short } }
 
-  Plan { setup: setup.retied(ties_under_each_foot(lifts, raising, best, setup.shafts)) }
+  retied = setup.retied(ties_under_each_foot(lifts, raising, best, setup.shafts))
+  if retied.pedals() > pedals { panic("the search used more pedals than the loom has") }
+  Plan { setup: retied }
 }
 
 // The lift of each pedal of a setup for one foot.
@@ -61,6 +82,8 @@ fn lifts_of(setup: Setup) -> List<Lift> {
 }
 
 fn search(lifts: [Lift], pedals: Size, shafts: Size) -> Findings {
+  claim shafts > 4 or result.is_finished
+
   budget = if shafts <= few_shafts { Budget.unlimited() } else { Budget.new(max_work, shafts) }
   findings = full_search.run(lifts, pedals, budget)
   if findings.is_finished { return findings }

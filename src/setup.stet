@@ -17,6 +17,41 @@ pub fn Setup.low_pedals(self) -> List<Size> { @pedaling.map(press => press.low) 
 
 pub fn Setup.picks_on_two(self) -> Size { @pedaling.count(press => press.takes_two()) }
 
+// Every number in the setup is one of its own shafts or pedals.
+spec fn Setup.is_in_range(self) -> Bool {
+  (every ties in @tie_up { ties.size == @shafts })
+    and (every shaft in @threading { shaft < @shafts })
+    and (every press in @pedaling { press.high < @tie_up.size })
+}
+
+// An end rises for a pick, by either of its pedals, just where the drawing has it on top.
+pub spec fn Setup.weaves(self, grid: Grid) -> Bool {
+  @is_in_range()
+    and @threading.size == grid.ends()
+    and @pedaling.size == grid.picks
+    and every end in 0..grid.ends() {
+      every pick in 0..grid.picks {
+        (@tie_up[@pedaling[pick].low][@threading[end]]
+            or @tie_up[@pedaling[pick].high][@threading[end]])
+          == grid.is_over(end, pick)
+      }
+    }
+}
+
+// No pedal is idle, and no two are tied alike.
+pub spec fn Setup.wastes_no_pedal(self) -> Bool {
+  (every pedal in 0..@tie_up.size {
+    any press in @pedaling { press.low == pedal or press.high == pedal }
+  })
+    and every a in 0..@tie_up.size {
+      every b in 0..a { @tie_up[a] != @tie_up[b] }
+    }
+}
+
+pub spec fn Setup.is_for_one_foot(self) -> Bool {
+  every press in @pedaling { press.low == press.high }
+}
+
 // The setup for one foot.
 pub fn Setup.new(grid: Grid) -> Setup {
   claim result.threading.size == grid.ends() and result.pedaling.size == grid.picks
@@ -60,6 +95,9 @@ pub fn Setup.new(grid: Grid) -> Setup {
 // Turns a setup for one foot into one for two. For each of the old pedals in turn, `ties` has the
 // two pedals that take its place, which are the same if one is enough.
 pub fn Setup.retied(self, ties: [Thread]) -> Setup {
+  proved require @is_in_range() and @is_for_one_foot() and @wastes_no_pedal()
+
+  // The searches aren't proved, so this is where their answer is checked.
   require ties.size == 2 * @pedals() and every tied in ties { tied.value.size == @shafts }
   require every pedal, lift in @tie_up {
     every shaft, rises in lift {
@@ -67,14 +105,33 @@ pub fn Setup.retied(self, ties: [Thread]) -> Setup {
     }
   }
 
+  claim result.shafts == @shafts and result.threading == @threading
+  claim every grid: Grid {
+    if @weaves(grid) { result.weaves(grid) }
+  }
+
+  claim result.wastes_no_pedal()
+
   pedals = group(ties)
+  pedaling = @pedaling.map(press => {
+    Press.of(pedals.group_of[2 * press.low], pedals.group_of[2 * press.low + 1])
+  })
+
+  // A new pedal is pressed for the picks of the first old pedal that it stands in for.
+  prove every pedal in 0..pedals.leaders.size {
+    any press in pedaling { press.low == pedal or press.high == pedal }
+  } by {
+    spec replaced = pedals.leaders[pedal] / 2
+    prove any press in @pedaling { press.low == replaced }
+    spec pick = @pedaling.find_where(press => press.low == replaced) else 0
+    prove pedaling[pick].low == pedal or pedaling[pick].high == pedal
+  }
+
   Setup {
     shafts: @shafts,
     threading: @threading,
     tie_up: pedals.leaders.map(at => ties[at].value),
-    pedaling: @pedaling.map(press => {
-      Press.of(pedals.group_of[2 * press.low], pedals.group_of[2 * press.low + 1])
-    }),
+    pedaling,
   }
 }
 
