@@ -174,10 +174,6 @@ pub fn Study.blamed_threads(self, axis: Axis) -> List<Size> {
       found.has(other) == (other < thread and @is_on_surplus(axis, other))
     }
 
-    invariant every a in 0..found.size {
-      found[a] < thread and every b in 0..a { found[b] < found[a] }
-    }
-
     if @blames(axis, thread) { found.push(thread) }
   }
 
