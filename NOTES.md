@@ -5,7 +5,8 @@ is a row. A *float* is a stretch where a thread passes others without being wove
 set of shafts that a pick raises.
 
 ## Open questions
-None.
+- Should a drawing keep its tie-up for two feet from one release to the next? The tie-up isn't saved, but
+  worked out afresh, so a change to the searches or their budget could give a different one.
 
 ## Rules that must always hold
 1. If I thread, tie and pedal the loom as printed or as charted, with one foot or two, I get exactly

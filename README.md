@@ -2,7 +2,8 @@
 
 Draw the weave you want, and see how to thread a loom for it. As you paint, `loom` works out the
 threading, tie-up and pedaling, previews the colored cloth, and flags floats that are too long. If
-you have too few shafts, it points out the threads to blame and suggests columns to merge.
+you have too few shafts, it points out the threads to blame and suggests columns to merge. If you
+have too few pedals, it can find a tie-up for two feet.
 
     stet build -o tmp/loom
     tmp/loom scarf.json            # draw; the file is made and saved as you go
@@ -27,6 +28,20 @@ A new file starts as a twill on four shafts. `?` lists all of the keys.
 Tell it about your own loom with `-` `+` for shafts, `[` `]` for pedals, and `<` `>` for the longest
 float that you allow.
 
+## Two pedals at once
+If you have too few pedals, press `f` to allow two feet. `loom` then searches for a tie-up that fits
+your loom without changing a cell, and leaves as few picks as it can taking two pedals. Those are
+written as `3+4`. The setting is saved with the drawing, and `f` again goes back to one foot.
+
+On up to four shafts the search always finishes. On more it may be cut short, so that no key takes over
+half a second longer than with one foot, even at 1,000 by 1,000. (The most that was measured is about
+0.1 s.) It then uses the best tie-up that it found, which may not be the best there is. The search counts
+its steps and not the time, so the same drawing and loom always get the same setup.
+
+If it finds none, you get the setup for one foot, and one of these:
+- "No tie-up fits, even with two feet." Every tie-up has been ruled out.
+- "No tie-up was found for two feet, but there may be one." The search was cut short.
+
 ## If the file can't be saved
 The screen says "Not saved". If that's still so when you leave, even by closing the terminal, the
 drawing goes in a new file in `loom-rescued`, in your home folder. For `scarf.json` that's
@@ -39,12 +54,16 @@ you left by closing the terminal. There's no rescue after `kill -9` or a power c
 Proved, for every drawing:
 - The threading, tie-up and pedaling that are worked out raise each end exactly where it's drawn on
   top. Two ends share a shaft just when their columns are the same, no two pedals raise the same
-  shafts, and no shaft or pedal is idle.
+  shafts, and no shaft or pedal is idle. That holds with one foot or two, but the search for two feet
+  isn't proved. That its pedals raise the right shafts, and fit your loom, is checked on every call.
+- Two feet never change the threading. If you allow only one, or have a pedal for each different pick,
+  or no tie-up is found, the setup is the one for one foot.
+- On up to four shafts, the search is never cut short.
 - The list of long floats has every float that's too long, along ends and picks, on either face and
   across the edge of the repeat, and every thread that's never woven in. It has each once, and nothing
   else.
 - The setup and the floats that the editor holds are always those of the drawing as it is now, under
-  your own limit on floats.
+  your own limits. The setup depends on nothing but the drawing, the loom's pedals and your feet.
 - As many shafts, and as many pedals, are picked out for a `!` as your loom is short of, and they're
   the least used.
 - The list of ends to blame has just the ends on those shafts, each once and in rising order, and
@@ -64,6 +83,12 @@ The proofs stop at those results. They don't cover the keys, the screen, the pri
 the files.
 
 Only tested:
+- That "No tie-up fits" is said only when it's true, and that a finished search leaves the fewest picks
+  on two pedals. Tests compare it with trying every tie-up, on up to five shafts, and give it cloth that
+  was woven with two feet on up to 16.
+- That like picks take the same pedals, and never two where one would do.
+- How long the search takes, and that one that's cut short still finds tie-ups. A script times drawings
+  of 1,000 by 1,000, and weaves by their sheets.
 - The screen. Tests read the chart back by its rulers, scrolled and at several sizes, and weave by the
   plotted threading, tie-up and pedaling. They compare the signs for floats and each `!` with plain
   models, and the marks for a merge or a stamp, and the count of changes out of sight, with what Enter
