@@ -18,12 +18,14 @@ test "every set of lifts on three shafts gets the best tie-up, or has none" {
 }
 
 test "so do random picks on four shafts" (seed: u32) {
+  set_time_limit(120s)  // The model is slow.
   var rng = random.new(seed)
   picks = List.filled_by(1 + rng.below(30), _ => 1 + rng.below(15))
   for available in 0..Set.of(picks).size { expect_the_best(picks, 4, available) }
 }
 
 test "so do picks on five shafts that nearly fit four pedals" (seed: u32) {
+  set_time_limit(120s)  // The model is slow.
   var rng = random.new(seed)
   pedals = List.filled_by(4, _ => (1 << rng.below(5)) | (1 << rng.below(5)))
   picks = List.filled_by(12, _ => pedals[rng.below(4)] | pedals[rng.below(4)])

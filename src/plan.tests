@@ -82,6 +82,7 @@ test "two twills on eight shafts fit ten pedals" {
 }
 
 test "on up to four shafts, the plan is as good as any tie-up, or there's none" (seed: u32) {
+  set_time_limit(120s)  // The model is slow.
   var rng = random.new(seed)
   picks = List.filled_by(1 + rng.below(40), _ => rng.below(16))
   grid = Grid.new(4, picks.size, (end, pick) => (picks[pick] >> end) % 2 == 1)
