@@ -2,17 +2,19 @@
 
 A lengthwise thread is an *end*, and is a column of the drawing. A crosswise thread is a *pick*, and
 is a row. A *float* is a stretch where a thread passes others without being woven in. A *lift* is the
-set of shafts that a pick raises.
+set of shafts that a pick's pedals move: up for a *rising shed*, and down for a *sinking shed*.
 
 ## Open questions
-- Should a drawing keep its tie-up for two feet from one release to the next? The tie-up isn't saved, but
-  worked out afresh, so a change to the searches or their budget could give a different one.
+- With two feet, is it all right that `d` can change the pedaling, the number of pedals and whether a
+  tie-up fits? The request was to tie each pedal to the shafts that it would otherwise leave down. But two
+  such pedals together pull down shafts that should stay up, which breaks rule 1. And pedals that lower may
+  fit where those that raise don't (rule 10). So where two feet are needed, each kind gets its own search.
 
 ## Rules that must always hold
-1. If I thread, tie and pedal the loom as printed or as charted, with one foot or two, I get exactly
-   the cloth that I drew.
+1. If I thread, tie and pedal the loom as printed or as charted, with one foot or two, and with pedals
+   that raise or lower, I get exactly the cloth that I drew.
 2. Two ends share a shaft just when their columns are the same, two picks take the same pedals just
-   when they raise the same shafts, no two pedals are tied alike, and no shaft or pedal is left idle.
+   when they have the same shafts up, no two pedals are tied alike, and no shaft or pedal is left idle.
 3. Every float that's longer than I allow is flagged, even where it runs across the edge of the
    repeat, and nothing else is.
 4. A suggested merge shows me every cell that it would change, changes no other, and frees a shaft.
@@ -26,11 +28,17 @@ set of shafts that a pick raises.
 10. I'm never told that no tie-up fits when one does.
 11. The same drawing and loom always get the same setup, on screen and printed, whatever edits led
     there and however busy the computer is.
+12. `d` never changes my drawing or its threading, and pressing it twice brings back the same instructions.
 
 ## Other rules
-- Pedals raise shafts (a rising shed), and two pedals raise every shaft that's tied to either. Shafts
+- A pedal moves the shafts that it's tied to, and two pedals move every shaft that's tied to either. Shafts
   are numbered as their columns first appear from the left, and pedals as they're first pressed from
   the top. If a pick brings in two, their lists of shafts go in dictionary order: 1, 4 before 2.
+- While painting, `d` switches between pedals that raise and pedals that lower. That's one of the loom's
+  limits, so it's saved and can be undone. New drawings and older files have pedals that raise.
+- A pedal that lowers is tied to the shafts that it would otherwise leave down, unless two feet are needed.
+  The instructions say "lower" and "lowers", and the chart's corner marks the same shafts. A solid cell of
+  the drawing is an end on top either way. Above the keys, every mode says "Pedals lower the shafts."
 - While painting, `f` switches between one foot and two. That's one of the loom's limits, so it's saved
   and can be undone. New drawings and older files have one foot.
 - Each pick takes one pedal, unless two feet are allowed and the loom lacks a pedal for each lift. Then
@@ -39,11 +47,12 @@ set of shafts that a pick raises.
 - If a tie-up is found, every count of pedals is that tie-up's, and no pick has a `!`. Two pedals are
   written as `3+4`, lower first. The instructions count the picks that take two, and have fewer than 12
   picks to a line if that's needed to keep within 78 characters.
-- If none is found, the setup, the `!` marks and the warnings are those for one foot. The screen and
+- The tie-up isn't saved, so a later release may choose another for the same drawing.
+- If no tie-up is found, the setup, the `!` marks and the warnings are those for one foot. The screen and
   the instructions say whether none fits, or the search was cut short. On up to four shafts it never is.
 - With two feet, a line above the keys says so in every mode. With one foot and too many pedals, the
   line about the cursor offers `f`.
-- A pick that raises no shaft gets a pedal that's tied to nothing. It's always flagged, as it's never
+- A pick that moves no shaft gets a pedal that's tied to nothing. It's always flagged, as it's never
   woven in.
 - Floats on the back of the cloth count too. The weaver sets the longest float, and it starts at 5.
 - A new loom has 4 shafts and 6 pedals. A drawing that needs more is still set up in full, and its
