@@ -107,7 +107,7 @@ pub fn Draft.repeat_dyes(edit self, axis: Axis, count: Count) {
   for at in count..dyes.size { dyes[at] = dyes[at - count] }
 }
 
-fn Draft.plan(self) -> Plan { Plan.new(@grid, @limits.pedals, @limits.feet) }
+fn Draft.plan(self) -> Plan { Plan.new(@grid, @limits.pedals, @limits.feet, :rising) }
 
 pub type Study {
   pub readonly draft: Draft,

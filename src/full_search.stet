@@ -2,7 +2,7 @@
 // or there's none.
 //
 // It doesn't try sets of shafts for the pedals, as there are too many. Once it's settled which
-// lifts press a pedal, that pedal may as well raise all of the shafts that they have in common.
+// lifts press a pedal, that pedal may as well move all of the shafts that they have in common.
 import bitset { BitSet }
 import ./budget { Budget, allocation }
 import ./press { Press }
@@ -10,7 +10,7 @@ import ./tie_up { Lift, TieUp, without }
 
 pub data Findings { best: TieUp?, is_finished: Bool }
 
-// The lifts all differ, and each raises something. It's quickest if the smallest come first.
+// The lifts all differ, and each moves something. It's quickest if the smallest come first.
 pub fn run(lifts: [Lift], available: Size, budget: Budget) -> Findings {
   claim if budget.is_unlimited() { result.is_finished }
 
@@ -24,8 +24,8 @@ pub fn run(lifts: [Lift], available: Size, budget: Budget) -> Findings {
 // How many ways there are to press one or two of these pedals.
 fn presses_on(pedals: Int) -> Int { pedals * (pedals + 1) / 2 }
 
-// A pedal that some lifts press. It's tied to the shafts that they all raise, and it can give up
-// any but those that are `needed`, because the other foot doesn't raise them for one of those
+// A pedal that some lifts press. It's tied to the shafts that they all move, and it can give up
+// any but those that are `needed`, because the other foot doesn't move them for one of those
 // lifts.
 data Pedal { tied: BitSet, needed: BitSet }
 

@@ -19,11 +19,12 @@ test "both sides of a tie are offered" {
 
 test "each suggestion frees one shaft, at the cost that it gives" (sketch: Sketch) {
   grid = sketch.grid()
-  shafts = Setup.new(grid).shafts
+  shafts = Setup.new(grid, :rising).shafts
   expect suggest(grid).is_empty() == (shafts == 1)
   for merge in suggest(grid) {
     proposal = merge.propose(grid)
-    expect Setup.new(proposal.merged).shafts == shafts - 1 and proposal.changes.size == merge.cost
+    expect Setup.new(proposal.merged, :rising).shafts == shafts - 1
+      and proposal.changes.size == merge.cost
   }
 }
 

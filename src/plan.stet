@@ -5,6 +5,7 @@ import ./budget { Budget }
 import ./full_search { Findings }
 import ./grid { Grid, Thread }
 import ./setup { Setup }
+import ./shed { Shed }
 import ./swap_search
 import ./tie_up { Lift, TieUp }
 
@@ -30,40 +31,42 @@ const few_shafts = 4
 // change the setup for a drawing that's already on a loom.
 const max_work = 25_000_000
 
-pub fn Plan.new(grid: Grid, pedals: Size, feet: Feet) -> Plan uses nothing {
+pub fn Plan.new(grid: Grid, pedals: Size, feet: Feet, shed: Shed) -> Plan uses nothing {
   require pedals >= 1
 
   // **Exact,** with one foot or two, and with no pedal that's idle or tied like another.
-  claim result.setup.weaves(grid) and result.setup.wastes_no_pedal()
+  claim result.setup.shed == shed and result.setup.weaves(grid) and result.setup.wastes_no_pedal()
 
   // **The threading never changes.**
-  claim result.setup.shafts == Setup.new(grid).shafts
-  claim result.setup.threading == Setup.new(grid).threading
+  claim result.setup.shafts == Setup.new(grid, shed).shafts
+  claim result.setup.threading == Setup.new(grid, shed).threading
 
   // **Two feet only where they're allowed and needed.** Then the pedals fit, or she's told why not.
-  claim if feet is :one or Setup.new(grid).pedals() <= pedals {
-    result.setup == Setup.new(grid) and result.failure is none
+  claim if feet is :one or Setup.new(grid, shed).pedals() <= pedals {
+    result.setup == Setup.new(grid, shed) and result.failure is none
   } else if result.failure is none {
     result.setup.pedals() <= pedals
   } else {
-    result.setup == Setup.new(grid)
+    result.setup == Setup.new(grid, shed)
   }
 
   // **On up to four shafts, she's never left in doubt.**
   claim result.setup.shafts > 4 or result.failure != :cut_short
 
-  setup = Setup.new(grid)
+  setup = Setup.new(grid, shed)
   if feet is :one or setup.pedals() <= pedals { return Plan { setup } }
 
+  // A tie-up for one shed can't be turned into one for the other, by tying each pedal to its other
+  // shafts. Two such pedals would move all but the shafts that they had in common.
   lifts = lifts_of(setup)
-  raising = lifts.filter(lift => not lift.shafts.is_empty()).sorted_by(lift => lift.shafts.count())
+  moving = lifts.filter(lift => not lift.shafts.is_empty()).sorted_by(lift => lift.shafts.count())
 
   // A lift of no shafts keeps a pedal to itself, which is no help to any other.
-  findings = search(raising, pedals - (lifts.size - raising.size), setup.shafts)
+  findings = search(moving, pedals - (lifts.size - moving.size), setup.shafts)
   best = findings.best
     else return Plan { setup, failure: if findings.is_finished { :none_fits } else { :cut_short } }
 
-  retied = setup.retied(ties_under_each_foot(lifts, raising, best, setup.shafts))
+  retied = setup.retied(ties_under_each_foot(lifts, moving, best, setup.shafts))
   if retied.pedals() > pedals { panic("the search used more pedals than the loom has") }
   Plan { setup: retied }
 }

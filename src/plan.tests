@@ -2,7 +2,9 @@ import random
 import ./every_tie_up
 import ./samples { Blanket, drawn, sampler, summer_and_winter, tangle, twills }
 
-fn on_two_feet(grid: Grid, pedals: Size) -> Plan { Plan.new(grid, pedals, :two) }
+fn on_two_feet(grid: Grid, pedals: Size, shed: Shed = :rising) -> Plan {
+  Plan.new(grid, pedals, :two, shed)
+}
 
 // Each pedal's shafts, counting from 1.
 fn Plan.ties(self) -> List<List<Int>> {
@@ -24,12 +26,13 @@ test "the sampler fits four pedals, and not three" {
   expect plan.ties() == [[1], [3], [2], [4]]
   expect plan.pedaling() == "1+2 3+4 1+2 3+4 1+3 2+3 2+4 1+4 1 3 2 4"
   expect on_two_feet(drawn(sampler), 3)
-    == Plan { setup: Setup.new(drawn(sampler)), failure: :none_fits }
+    == Plan { setup: Setup.new(drawn(sampler), :rising), failure: :none_fits }
 }
 
 test "there's no search with one foot, or with a pedal for each lift" {
   (pedals, feet) = each((6, Feet.one), (10, Feet.two), (11, Feet.two))
-  expect Plan.new(drawn(sampler), pedals, feet) == Plan { setup: Setup.new(drawn(sampler)) }
+  expect Plan.new(drawn(sampler), pedals, feet, :rising)
+    == Plan { setup: Setup.new(drawn(sampler), :rising) }
 }
 
 test "a pick that raises nothing takes a pedal of its own" {
@@ -49,19 +52,41 @@ test "of two pedals that come in together, 1, 4 is before 2" {
   expect on_two_feet(drawn("##.# .#.. #..# ..##"), 3).ties() == [[1, 4], [2], [3, 4]]
 }
 
+test "pedals that lower get a tie-up and a pedaling of their own" {
+  plan = on_two_feet(twills("##.. #..."), 4, :sinking)
+  expect plan.ties() == [[3, 4], [1, 4], [1, 2], [2, 3]]
+  expect plan.pedaling() == "1 2 3 4 1+4 1+2 2+3 3+4"
+  expect on_two_feet(twills("##.. #..."), 4).pedaling() == "1+2 2+3 3+4 1+4 1 2 3 4"
+}
+
+test "a tie-up may fit one shed, and none fit the other" {
+  back_of_sampler = ".#.# #.#. ..## #..# ##.. .##. .### #.## ##.# ###."
+  (rows, fitting, other) =
+    each((sampler, Shed.rising, Shed.sinking), (back_of_sampler, Shed.sinking, Shed.rising))
+  _ = expect_found(drawn(rows), 4, fitting)
+  expect on_two_feet(drawn(rows), 4, other)
+    == Plan { setup: Setup.new(drawn(rows), other), failure: :none_fits }
+}
+
+test "a pick that lowers nothing takes a pedal of its own" {
+  plan = on_two_feet(drawn("#. .# ## .."), 3, :sinking)
+  expect plan.ties() == [[2], [1], []] and plan.pedaling() == "1 2 3 1+2"
+}
+
 // Checks all that's asked of any tie-up that's found, and returns how many picks take two pedals.
-fn expect_found(grid: Grid, pedals: Size) -> Int {
-  plan = on_two_feet(grid, pedals)
+fn expect_found(grid: Grid, pedals: Size, shed: Shed = :rising) -> Int {
+  plan = on_two_feet(grid, pedals, shed)
   (setup, ties, rows) = (plan.setup, plan.ties(), grid.lines())
   expect plan.failure is none and ties.size <= pedals and Set.of(ties).size == ties.size
-  expect setup.threading == Setup.new(grid).threading
+  expect setup.threading == Setup.new(grid, :rising).threading
 
+  (pulled, left) = if shed is :rising { ("#", ".") } else { (".", "#") }
   var pressed = 0
   for pick, press in setup.pedaling {
-    raised = Set.of(ties[press.low] + ties[press.high]).keys().sorted()
-    woven = setup.threading.map(shaft => if raised.has(shaft + 1) { "#" } else { "." })
+    moved = Set.of(ties[press.low] + ties[press.high]).keys().sorted()
+    woven = setup.threading.map(shaft => if moved.has(shaft + 1) { pulled } else { left })
     expect woven.join("") == rows[pick]
-    expect press.takes_two() == not ties.has(raised)
+    expect press.takes_two() == not ties.has(moved)
     expect setup.pedaling.find(press) == rows.find(rows[pick])
 
     expect press.low <= pressed and press.high <= max(pressed, press.low + 1)
@@ -81,24 +106,29 @@ test "two twills on eight shafts fit ten pedals" {
   expect expect_found(twills("##...... ####...."), 10) == 6
 }
 
-test "on up to four shafts, the plan is as good as any tie-up, or there's none" (seed: u32) {
+test "on up to four shafts, the plan is as good as any tie-up, or there's none" (
+  seed: u32,
+  shed: Shed,
+) {
   set_time_limit(120s)  // The model is slow.
   var rng = random.new(seed)
   picks = List.filled_by(1 + rng.below(40), _ => rng.below(16))
-  grid = Grid.new(4, picks.size, (end, pick) => (picks[pick] >> end) % 2 == 1)
+  on_top = if shed is :rising { 1 } else { 0 }  // A pick's bits are the shafts that it moves.
+  grid = Grid.new(4, picks.size, (end, pick) => (picks[pick] >> end) % 2 == on_top)
   for pedals in 1..=Set.of(picks).size {
     if every_tie_up.fewest_on_two(picks, 4, pedals) is some(fewest) {
-      expect expect_found(grid, pedals) == fewest
+      expect expect_found(grid, pedals, shed) == fewest
     } else {
-      expect on_two_feet(grid, pedals) == Plan { setup: Setup.new(grid), failure: :none_fits }
+      expect on_two_feet(grid, pedals, shed)
+        == Plan { setup: Setup.new(grid, shed), failure: :none_fits }
     }
   }
 }
 
-test "cloth that was woven with two feet is never said not to fit" (blanket: Blanket) {
-  grid = blanket.grid_by_two_feet()
-  if on_two_feet(grid, blanket.pedals).failure != :cut_short {
-    _ = expect_found(grid, blanket.pedals)
+test "cloth that was woven with two feet is never said not to fit" (blanket: Blanket, shed: Shed) {
+  grid = blanket.grid_by_two_feet(shed)
+  if on_two_feet(grid, blanket.pedals, shed).failure != :cut_short {
+    _ = expect_found(grid, blanket.pedals, shed)
   }
 }
 
@@ -116,6 +146,7 @@ test "a tie-up is found for cloth that was woven with two feet on 16 shafts and 
 }
 
 test "a search that's cut short with nothing doesn't say that none fits" {
-  expect on_two_feet(tangle(), 14) == Plan { setup: Setup.new(tangle()), failure: :cut_short }
+  expect on_two_feet(tangle(), 14)
+    == Plan { setup: Setup.new(tangle(), :rising), failure: :cut_short }
   expect on_two_feet(tangle(), each(5, 6)).failure == :none_fits
 }

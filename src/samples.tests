@@ -3,6 +3,7 @@ import random
 import ./draft { Count, Draft, Limits }
 import ./dye { Dye }
 import ./grid { Axis, Grid }
+import ./shed { Shed }
 
 // Reads rows that have spaces between them.
 pub fn drawn(rows: Str) -> Grid {
@@ -104,11 +105,11 @@ pub fn Blanket.grid(self) -> Grid {
 }
 
 // The same, but each pick is woven with two of the pedals, or now and then with one.
-pub fn Blanket.grid_by_two_feet(self) -> Grid {
+pub fn Blanket.grid_by_two_feet(self, shed: Shed = :rising) -> Grid {
   var rng = random.new(@seed)
   pedaling = List.filled_by(@picks, _ => [rng.below(@pedals), rng.below(@pedals)])
   ties = List.filled_by(@shafts * @pedals, _ => rng.below(3) == 0)
   Grid.new(@ends, @picks, (end, pick) => {
-    pedaling[pick].any(pedal => ties[pedal * @shafts + end % @shafts])
+    pedaling[pick].any(pedal => ties[pedal * @shafts + end % @shafts]) == (shed is :rising)
   })
 }

@@ -1,12 +1,14 @@
-// Works out how to set a loom up for a drawing. The loom has a rising shed: a pedal lifts the
-// shafts that it's tied to, and their ends then pass over the pick.
+// Works out how to set a loom up for a drawing. A pedal raises or lowers the shafts that it's tied
+// to, and the ends of the shafts that are then up pass over the pick.
 import ./grid { Grid, Thread }
 import ./press { Press }
+import ./shed { Shed }
 
 pub data Setup {
+  shed: Shed,
   shafts: Size,
   threading: List<Size>,     // the shaft of each end
-  tie_up: List<List<Bool>>,  // for each pedal, whether it raises each shaft
+  tie_up: List<List<Bool>>,  // for each pedal, whether it's tied to each shaft
   pedaling: List<Press>,     // the pedals of each pick
 }
 
@@ -24,16 +26,20 @@ spec fn Setup.is_in_range(self) -> Bool {
     and (every press in @pedaling { press.high < @tie_up.size })
 }
 
-// An end rises for a pick, by either of its pedals, just where the drawing has it on top.
+// What the loom does: a shaft moves if it's tied to either of the pedals that are pressed.
+spec fn Setup.is_up(self, shaft: Size, press: Press) -> Bool {
+  is_pulled = @tie_up[press.low][shaft] or @tie_up[press.high][shaft]
+  if @shed is :rising { is_pulled } else { not is_pulled }
+}
+
+// An end is up for a pick just where the drawing has it on top.
 pub spec fn Setup.weaves(self, grid: Grid) -> Bool {
   @is_in_range()
     and @threading.size == grid.ends()
     and @pedaling.size == grid.picks
     and every end in 0..grid.ends() {
       every pick in 0..grid.picks {
-        (@tie_up[@pedaling[pick].low][@threading[end]]
-            or @tie_up[@pedaling[pick].high][@threading[end]])
-          == grid.is_over(end, pick)
+        @is_up(@threading[end], @pedaling[pick]) == grid.is_over(end, pick)
       }
     }
 }
@@ -53,16 +59,17 @@ pub spec fn Setup.is_for_one_foot(self) -> Bool {
 }
 
 // The setup for one foot.
-pub fn Setup.new(grid: Grid) -> Setup {
+pub fn Setup.new(grid: Grid, shed: Shed) -> Setup {
+  claim result.shed == shed
   claim result.threading.size == grid.ends() and result.pedaling.size == grid.picks
   claim every ties in result.tie_up { ties.size == result.shafts }
   claim every shaft in result.threading { shaft < result.shafts }
   claim every press in result.pedaling { press.high < result.pedals() and not press.takes_two() }
 
-  // **Exact.** An end rises for a pick just where the drawing has it on top.
+  // **Exact.** An end is up for a pick just where the drawing has it on top.
   claim every end in 0..grid.ends() {
     every pick in 0..grid.picks {
-      result.tie_up[result.pedaling[pick].low][result.threading[end]] == grid.is_over(end, pick)
+      result.is_up(result.threading[end], result.pedaling[pick]) == grid.is_over(end, pick)
     }
   }
 
@@ -85,9 +92,10 @@ pub fn Setup.new(grid: Grid) -> Setup {
   ends = group(grid.columns)
   picks = group(grid.rows())
   Setup {
+    shed,
     shafts: ends.leaders.size,
     threading: ends.group_of,
-    tie_up: picks.leaders.map(pick => ends.leaders.map(end => grid.is_over(end, pick))),
+    tie_up: picks.leaders.map(pick => ends.leaders.map(end => shed.moves(grid.is_over(end, pick)))),
     pedaling: picks.group_of.map(pedal => Press.one(pedal)),
   }
 }
@@ -100,12 +108,12 @@ pub fn Setup.retied(self, ties: [Thread]) -> Setup {
   // The searches aren't proved, so this is where their answer is checked.
   require ties.size == 2 * @pedals() and every tied in ties { tied.value.size == @shafts }
   require every pedal, lift in @tie_up {
-    every shaft, rises in lift {
-      rises == (ties[2 * pedal].value[shaft] or ties[2 * pedal + 1].value[shaft])
+    every shaft, moves in lift {
+      moves == (ties[2 * pedal].value[shaft] or ties[2 * pedal + 1].value[shaft])
     }
   }
 
-  claim result.shafts == @shafts and result.threading == @threading
+  claim result.shed == @shed and result.shafts == @shafts and result.threading == @threading
   claim every grid: Grid {
     if @weaves(grid) { result.weaves(grid) }
   }
@@ -128,6 +136,7 @@ pub fn Setup.retied(self, ties: [Thread]) -> Setup {
   }
 
   Setup {
+    shed: @shed,
     shafts: @shafts,
     threading: @threading,
     tie_up: pedals.leaders.map(at => ties[at].value),

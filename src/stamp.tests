@@ -6,7 +6,8 @@ const corner = Cell { end: 0, pick: 0 }
 fn blank(ends: Size, picks: Size) -> Grid { Grid.new(ends, picks, (_, _) => false) }
 
 test "the presets take the shafts that weavers know them by" {
-  expect Preset.all.map(preset => Setup.new(preset.motif()).shafts) == [2, 4, 4, 2, 4, 5, 4, 1]
+  expect Preset.all.map(preset => Setup.new(preset.motif(), :rising).shafts)
+    == [2, 4, 4, 2, 4, 5, 4, 1]
 }
 
 // The order of each weave's shafts, and of its pedals, as a pattern book gives them.
@@ -25,7 +26,7 @@ test "every preset repeats as the weave that it's named for, across each join" {
   (shafts, pedals) = in_the_book(preset)
   stamp = Stamp { motif: preset.motif(), repeat: :both }
   grid = stamp.pressed_on(blank(3 * shafts.size, 3 * pedals.size), corner)
-  setup = Setup.new(grid)
+  setup = Setup.new(grid, :rising)
   expect setup.threading.map(shaft => "{shaft + 1}").join("") == shafts.repeat(3)
   expect setup.pedaling.map(press => press.label()).join("") == pedals.repeat(3)
   expect not Axis.all.any(axis => stamp.leaves_seam(grid, axis))
@@ -50,7 +51,7 @@ test "a mirrored diagonal makes a diamond" {
 
 test "a mirrored twill repeats as a point twill" {
   stamp = Stamp { motif: Preset.twill.motif(), mirror: :sideways, repeat: :both }
-  expect Setup.new(stamp.pressed_on(blank(12, 4), corner)).threading
+  expect Setup.new(stamp.pressed_on(blank(12, 4), corner), :rising).threading
     == [0, 1, 2, 3, 2, 1, 0, 1, 2, 3, 2, 1]
 }
 

@@ -13,7 +13,7 @@ const seed = 1
 const random_swap_odds = 10
 
 // Returns the best tie-up that it has met once the budget is spent, so that mustn't be unlimited.
-// The lifts all differ, each raises something, and the smallest come first.
+// The lifts all differ, each moves something, and the smallest come first.
 pub fn run(lifts: [Lift], available: Size, budget: Budget) -> TieUp? {
   require 1 <= available < lifts.size
 
@@ -23,7 +23,7 @@ pub fn run(lifts: [Lift], available: Size, budget: Budget) -> TieUp? {
 }
 
 data LiftState {
-  usable: List<Size> = [],    // the pedals that raise none but its shafts
+  usable: List<Size> = [],    // the pedals that move none but its shafts
   presses: List<Press> = [],  // every way to weave it
   own_pedal: Size? = none,
 

@@ -2,11 +2,12 @@
 import bitset { BitSet }
 import ./press { Press }
 
-// A set of shafts that rise together, and how many picks of the repeat raise just those.
+// A set of shafts that move together, and how many picks of the repeat move just those. It makes no
+// difference to a search whether they move up or down.
 pub data Lift { shafts: BitSet, picks: Int }
 
 pub type TieUp {
-  pub readonly pedals: List<BitSet>,  // the shafts that each pedal raises
+  pub readonly pedals: List<BitSet>,  // the shafts that each pedal moves
   pub readonly presses: List<Press>,  // the pedals of each lift
   pub readonly picks_on_two: Int,
 }
