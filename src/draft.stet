@@ -4,6 +4,7 @@ import ./floats { LongFloats }
 import ./grid { Axis, Cell, Grid }
 import ./plan { Failure, Feet, Plan }
 import ./setup { Setup }
+import ./shed { Shed }
 
 pub type Count = Size where it >= 1
 
@@ -13,6 +14,7 @@ pub data Limits {
   pedals: Count = 6,
   longest_float: Count = 5,
   feet: Feet = :one,
+  shed: Shed = :rising,
 }
 
 pub type Limit = shafts | pedals | longest_float
@@ -107,7 +109,7 @@ pub fn Draft.repeat_dyes(edit self, axis: Axis, count: Count) {
   for at in count..dyes.size { dyes[at] = dyes[at - count] }
 }
 
-fn Draft.plan(self) -> Plan { Plan.new(@grid, @limits.pedals, @limits.feet, :rising) }
+fn Draft.plan(self) -> Plan { Plan.new(@grid, @limits.pedals, @limits.feet, @limits.shed) }
 
 pub type Study {
   pub readonly draft: Draft,

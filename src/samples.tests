@@ -40,9 +40,9 @@ pub fn summer_and_winter(ends: Size) -> Grid {
   })
 }
 
-pub fn with_two_feet(grid: Grid, pedals: Count) -> Draft {
+pub fn with_two_feet(grid: Grid, pedals: Count, shed: Shed = :rising) -> Draft {
   var draft = Draft.new(grid)
-  draft.limits = Limits { pedals, feet: :two }
+  draft.limits = Limits { pedals, feet: :two, shed }
   draft
 }
 

@@ -1,6 +1,9 @@
 // Which way a loom's pedals move the shafts that they're tied to. The other shafts stay on the
 // other side of the pick.
-pub type Shed = rising | sinking
+pub table Shed | verb: Str {
+  rising       | "raise"
+  sinking      | "lower"
+}
 
 // Whether a pedal has to move an end, for it to pass over the pick or under it.
 pub fn Shed.moves(self, is_over: Bool) -> Bool {

@@ -13,10 +13,11 @@ const block_size = 12
 const line_width = 78
 
 pub fn lines(study: Study) -> List<Text> {
+  setup = study.setup
   var page = overview(study)
-  section(edit page, "THREADING, from the left of the drawing", threading(study.setup))
-  section(edit page, "TIE-UP, for a loom whose pedals raise the shafts", tie_up(study.setup.tie_up))
-  section(edit page, "PEDALING, from the top of the drawing", pedaling(study.setup))
+  section(edit page, "THREADING, from the left of the drawing", threading(setup))
+  section(edit page, "TIE-UP, for a loom whose pedals {setup.shed.verb} the shafts", tie_up(setup))
+  section(edit page, "PEDALING, from the top of the drawing", pedaling(setup))
   section(edit page, "COLORS", stripes(:warp, study.draft.warp) + stripes(:weft, study.draft.weft))
   section(edit page, "FLOATS longer than {study.draft.limits.longest_float}", float_list(study))
   page
@@ -100,21 +101,21 @@ fn blocks(axis: Axis, part_title: Str, parts: [Text], per_line: Size) -> List<Te
   page
 }
 
-fn tie_up(pedals: [List<Bool>]) -> List<Text> {
+fn tie_up(setup: Setup) -> List<Text> {
   var page = List<Text>()
-  for pedal, ties in pedals {
+  for pedal, ties in setup.tie_up {
     var shafts = List<Text>()
     for shaft, is_tied in ties {
       if is_tied { shafts.push("{shaft + 1}") }
     }
 
-    raised = match shafts {
+    tied = match shafts {
       [] => "no shafts"
       [only] => "shaft {only}"
       else => "shafts {shafts.join(", ")}"
     }
 
-    page.push("Pedal {pedal + 1} raises {raised}")
+    page.push("Pedal {pedal + 1} {setup.shed.verb}s {tied}")
   }
 
   page

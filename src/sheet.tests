@@ -5,6 +5,7 @@ import ./samples {
   with_two_feet,
 }
 import ./screen { after, type_into }
+import ./shed { Shed }
 import ./walk
 
 test "a whole sheet" {
@@ -48,10 +49,11 @@ fn numbers(line: Str) -> List<Int> {
 
 // Follows the printed words as a weaver would.
 fn weave(page: [Text]) -> Grid {
-  var threading = List<Int>(), pedaling = List<List<Int>>(), raised = Map<Int, List<Int>>()
+  lowers = page.has("TIE-UP, for a loom whose pedals lower the shafts")
+  var threading = List<Int>(), pedaling = List<List<Int>>(), tied = Map<Int, List<Int>>()
   for line in page {
-    if line.cut_text(" raises ") is (pedal, some(shafts)) {
-      raised[numbers(pedal)[0]] = numbers(shafts)
+    if line.cut_text(if lowers { " lowers " } else { " raises " }) is (pedal, some(shafts)) {
+      tied[numbers(pedal)[0]] = numbers(shafts)
     } else if line.starts_with("Shaft ") {
       threading.append(numbers(line))
     } else if line.starts_with("Pedal ") {
@@ -60,9 +62,11 @@ fn weave(page: [Text]) -> Grid {
   }
 
   Grid.new(threading.size, pedaling.size, (end, pick) => {
-    pedaling[pick].any(pedal => {
-      (raised.get(pedal) else panic("a pedal isn't in the tie-up")).has(threading[end])
+    is_pulled = pedaling[pick].any(pedal => {
+      (tied.get(pedal) else panic("a pedal isn't in the tie-up")).has(threading[end])
     })
+
+    if lowers { not is_pulled } else { is_pulled }
   })
 }
 
@@ -199,8 +203,8 @@ test "each shaft and pedal is printed under the number of its own thread" (blank
   expect weave(page) == blanket.grid()
 }
 
-fn sheet_for_two_feet(grid: Grid, pedals: Size) -> List<Text> {
-  lines(Study.new(with_two_feet(grid, pedals)))
+fn sheet_for_two_feet(grid: Grid, pedals: Size, shed: Shed = :rising) -> List<Text> {
+  lines(Study.new(with_two_feet(grid, pedals, shed)))
 }
 
 test "the sheet counts the picks that take two pedals, and writes both" {
@@ -268,4 +272,53 @@ test "the sheet says when the search was cut short" {
   expect section_of(sheet_for_two_feet(tangle(), 14), "One repeat")
     == section_of(lines(Study.new(one_foot)), "One repeat")
       + ["No tie-up was found for two feet, but there may be one."]
+}
+
+const lowering_title = "TIE-UP, for a loom whose pedals lower the shafts"
+
+fn sheet_for(take draft: Draft, shed: Shed) -> List<Text> {
+  draft.limits.shed = shed
+  lines(Study.new(draft))
+}
+
+test "a pedal may lower one shaft, none or all" {
+  page = sheet_for(Draft.new(drawn("#. .# ## ..")), :sinking)
+  expect section_of(page, lowering_title) == [
+    "Pedal 1 lowers shaft 2",
+    "Pedal 2 lowers shaft 1",
+    "Pedal 3 lowers no shafts",
+    "Pedal 4 lowers shafts 1, 2",
+  ]
+  expect section_of(page, "FLOATS") == ["Pick 3 is never woven in", "Pick 4 is never woven in"]
+}
+
+fn without_tie_up(page: [Text]) -> List<Text> {
+  sections = page.split_where(line => line.is_empty()).map(part => part.join("\n"))
+  sections.filter(part => not part.starts_with("TIE-UP"))
+}
+
+test "with one foot, pedals that lower change only the tie-up, and weave the drawing" (
+  design: Design,
+) {
+  draft = design.draft()
+  page = sheet_for(draft, :sinking)
+  expect without_tie_up(page) == without_tie_up(sheet_for(draft, :rising))
+  expect page.has(lowering_title) and weave(page) == draft.grid
+}
+
+test "two feet on pedals that lower weave the drawing, whichever loom it was made on" (
+  blanket: Blanket,
+  made_on: Shed,
+) {
+  grid = blanket.grid_by_two_feet(made_on)
+  page = sheet_for_two_feet(grid, blanket.pedals, :sinking)
+  expect page.has(lowering_title) and weave(page) == grid
+}
+
+test "the sampler fits six pedals that lower, with other picks on two of them" {
+  page = sheet_for_two_feet(drawn(sampler), 6, :sinking)
+  expect section_of(page, "One repeat") == ["4 picks take two pedals at once."]
+  expect section_of(page, "PEDALING")[1]
+    .starts_with("Pedal    1    2    1    2    3    4    5    6  ")
+  expect weave(page) == drawn(sampler)
 }
