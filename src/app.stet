@@ -200,6 +200,10 @@ pub fn App.repeat_dyes(edit self, axis: Axis) {
   @change((edit draft) => draft.repeat_dyes(axis, count))
 }
 
+pub fn App.switch_shed(edit self) {
+  @change((edit draft) => draft.limits.shed = draft.limits.shed.other())
+}
+
 // With one shaft there's nothing to merge, so this goes back to painting.
 pub fn App.suggest_merges(edit self) {
   if Review.start(@draft()) is some(review) { @look_at(review) } else { @mode = :painting }

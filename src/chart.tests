@@ -18,7 +18,7 @@ test "a loom that's set up from the screen weaves the drawing" (design: Design) 
   chart = type_into(draft, "", (80, 40)).chart()
   expect chart.ends.size == draft.grid.ends() and chart.picks.size == draft.grid.picks
   for cell in chart.cells() {
-    expect chart.pedals_of(cell.pick).map(pedal => chart.raises(pedal, chart.shaft_of(cell.end)))
+    expect chart.pedals_of(cell.pick).map(pedal => chart.is_tied(pedal, chart.shaft_of(cell.end)))
       == [some(draft.grid.is_over(cell.end, cell.pick))]
   }
 
@@ -47,10 +47,10 @@ fn expect_true_chart_of(draft: Draft, keys: Str, terminal: Terminal) {
   }
 
   // The tie-up is all there, or not there at all.
-  is_plotted = chart.raises(0, 0) is not none
+  is_plotted = chart.is_tied(0, 0) is not none
   for pedal, ties in setup.tie_up {
     for shaft, is_tied in ties {
-      expect chart.raises(pedal, shaft) == if is_plotted { some(is_tied) } else { none }
+      expect chart.is_tied(pedal, shaft) == if is_plotted { some(is_tied) } else { none }
     }
   }
 }
@@ -174,7 +174,7 @@ test "the ends that would change are yellow, and those that they'd match are cya
 
 test "a wide drawing is shown whole, with its tie-up, if the screen has room" {
   chart = after(Grid.new(50, 8, (end, pick) => end % 8 == pick), "", Terminal.wide.size).chart()
-  expect chart.ends.size == 50 and chart.raises(7, 7) == true
+  expect chart.ends.size == 50 and chart.is_tied(7, 7) == true
 }
 
 test "a loom that's set up from the screen for two feet weaves the drawing" {
@@ -183,9 +183,20 @@ test "a loom that's set up from the screen for two feet weaves the drawing" {
   expect chart.picks.size == grid.picks and chart.picks.any(pick => chart.pedals_of(pick).size == 2)
   for cell in chart.cells() {
     shaft = chart.shaft_of(cell.end)
-    expect chart.pedals_of(cell.pick).any(pedal => chart.raises(pedal, shaft) == true)
+    expect chart.pedals_of(cell.pick).any(pedal => chart.is_tied(pedal, shaft) == true)
       == grid.is_over(cell.end, cell.pick)
     expect not chart.blames_pick(cell.pick)
+  }
+}
+
+test "a loom whose pedals lower, set up from the screen, weaves the drawing" (design: Design) {
+  draft = design.draft()
+  chart = type_into(draft, each("d", "df"), (80, 40)).chart()
+  expect chart.ends.size == draft.grid.ends() and chart.picks.size == draft.grid.picks
+  for cell in chart.cells() {
+    shaft = chart.shaft_of(cell.end)
+    stays_up = chart.pedals_of(cell.pick).all(pedal => chart.is_tied(pedal, shaft) == false)
+    expect stays_up == draft.grid.is_over(cell.end, cell.pick) and stays_up == chart.is_over(cell)
   }
 }
 

@@ -13,11 +13,11 @@ const page = """
             e p grow the drawing by one stamp's ends or picks
   Loom    - + shafts  [ ] pedals  < > longest float  m suggests merges
           f switches between one foot and two feet on the pedals
+          d switches between pedals that raise and pedals that lower
   Find    the next:  n long float   b end with a !   B pick with a !
   Cloth   c colors the threads; w fills the screen with cloth
   Print   i shows the instructions; to print them: loom --print FILE
   Leave   Esc goes back, q quits. The drawing is saved as you go.
-
   ██      the end (lengthwise) passes over the pick (crosswise)
   ││ ──   a float that's too long, on the face or the back
   !       a thread that the loom has no shaft or pedal for
@@ -25,8 +25,11 @@ const page = """
   and the tie-up is in the corner between them.
   """
 
-pub fn show(edit is_open: Bool) {
-  ui.dialog("help", "Keys (Esc closes this)", width: :fixed(74), () => {
+// The list covers the line that has the notice, so its title repeats that.
+pub fn show(edit is_open: Bool, notice: Text?) {
+  var title = "Keys (Esc closes this)"
+  if notice is some(words) { title.add("  {words}") }
+  ui.dialog("help", title, width: :fixed(74), () => {
     for line in page.lines() { ui.label(line) }
     if ui.is_pressed(:escape) or ui.is_pressed(:char('?')) or ui.is_pressed(:char('q')) {
       is_open = false

@@ -61,6 +61,23 @@ test "f is saved, and --print then gives the setup that was on the screen" {
   expect Stdout.out.contains(sheet.lines(type_into(draft, "f").app.study.value).join("\n"))
 }
 
+test "d is saved, so the file prints and opens with pedals that lower" {
+  run_as_written()
+  Stdin.after(100ms, "dq")
+  expect main() == 0
+  saved = DraftFile.open_existing("scarf.json").draft.value
+  expect type_into(saved, "").shows("Pedals lower the shafts.")
+
+  Env.arguments = ["--print", "scarf.json"]
+  expect main() == 0
+  expect Stdout.out.contains(
+    "TIE-UP, for a loom whose pedals lower the shafts\nPedal 1 lowers shafts 3, 4\n"
+  )
+  expect Stdout.out.contains(
+    sheet.lines(type_into(Draft.starter(), "d").app.study.value).join("\n")
+  )
+}
+
 test "just looking makes no file" {
   run_as_written()
   Stdin.after(5s, "q")

@@ -136,6 +136,6 @@ pub fn Chart.pedals_of(self, pick: Size) -> List<Size> {
 }
 
 // Returns none if the tie-up isn't plotted.
-pub fn Chart.raises(self, pedal: Size, shaft: Size) -> Bool? {
+pub fn Chart.is_tied(self, pedal: Size, shaft: Size) -> Bool? {
   (try @below(@gap_column() + 1 + 2 * pedal).get(shaft)).char == '█'
 }

@@ -5,6 +5,10 @@ pub table Shed | verb: Str {
   sinking      | "lower"
 }
 
+pub fn Shed.other(self) -> Shed {
+  if self is :rising { :sinking } else { :rising }
+}
+
 // Whether a pedal has to move an end, for it to pass over the pick or under it.
 pub fn Shed.moves(self, is_over: Bool) -> Bool {
   match self {

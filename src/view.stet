@@ -38,12 +38,14 @@ pub fn show(edit app: App) {
     :reading(page) => ui.scroll_list("sheet", page.value.size, at => ui.text(page.value[at]))
   }
 
-  if app.draft().limits.feet is :two { two_feet_report(app.study.value) }
+  pedal_report(app.study.value)
   if app.mode is not :painting and ui.is_pressed(:escape, help: "back") { app.mode = :painting }
   if ui.is_pressed(:char('q'), help: if app.mode is :painting { "quit" } else { "" }) { ui.quit() }
   if ui.is_pressed(:char('?'), help: "keys") { app.is_showing_help = true }
   ui.key_help()
-  if app.is_showing_help { help.show(edit app.is_showing_help) }
+  if app.is_showing_help {
+    help.show(edit app.is_showing_help, shed_notice(app.study.value))
+  }
 }
 
 pub fn warning(text: Str) { ui.text(text, style: alarm) }
@@ -199,12 +201,19 @@ fn offer_of_two_feet(study: Study) -> Text {
   }
 }
 
-fn two_feet_report(study: Study) {
-  if study.failure is some(failure) {
-    warning("Two feet are allowed. {failure.message}")
-  } else {
-    ui.text("Two feet are allowed.")
-  }
+const two_feet_notice = "Two feet are allowed."
+
+fn shed_notice(study: Study) -> Text? {
+  if study.setup.shed is :sinking { "Pedals lower the shafts." } else { none }
+}
+
+// The notices share a line, to spare the chart a row. A failure leaves no room for that.
+fn pedal_report(study: Study) {
+  var notices = List<Text>()
+  if shed_notice(study) is some(notice) { notices.push(notice) }
+  if study.draft.limits.feet is :two and study.failure is none { notices.push(two_feet_notice) }
+  if not notices.is_empty() { ui.text(notices.join(" ")) }
+  if study.failure is some(failure) { warning("{two_feet_notice} {failure.message}") }
 }
 
 // The chart, with the cloth beside it in the width that's left.
@@ -284,6 +293,7 @@ fn loom_keys(edit app: App) {
   limit_keys(edit app, :shafts, '-', '+')
   limit_keys(edit app, :pedals, '[', ']')
   limit_keys(edit app, :longest_float, '<', '>')
+  if ui.is_pressed(:char('d')) { app.switch_shed() }
   if ui.is_pressed(:char('f')) {
     app.change((edit draft) => draft.limits.feet = draft.limits.feet.other())
   }
