@@ -1,6 +1,7 @@
 #!/usr/bin/env python3
 """Takes a random drawing as wide as a whole warp through every mode of the built program, kills it
-once it has saved a merge, and then weaves by the printed instructions."""
+once it has saved a merge, and then weaves by the printed instructions. It does that for pedals that
+raise, and again for pedals that lower."""
 import fcntl
 import json
 import os
@@ -15,6 +16,7 @@ import time
 
 SIZE = 1000
 PROGRAM = os.environ["PROGRAM"]
+EVERY_MODE = b"nbB" b"vhk\rxymmmrrr\x1b" b"c\x1b" b"w\x1b" b"i\x1b" b"m\tn\r"
 
 
 def saved_drawing():
@@ -46,10 +48,11 @@ def type_until_saved(keys, before):
 def weave(sheet):
     threading = " ".join(re.findall(r"^Shaft([ \d]+)$", sheet, re.M)).split()
     pedaling = " ".join(re.findall(r"^Pedal([ \d]+)$", sheet, re.M)).split()
-    ties = re.findall(r"^Pedal (\d+) raises (.*)$", sheet, re.M)
-    raised = {pedal: set(re.findall(r"\d+", shafts)) for pedal, shafts in ties}
+    verb, moved, left = ("lowers", ".", "#") if "pedals lower" in sheet else ("raises", "#", ".")
+    ties = re.findall(rf"^Pedal (\d+) {verb} (.*)$", sheet, re.M)
+    tied = {pedal: set(re.findall(r"\d+", shafts)) for pedal, shafts in ties}
     return [
-        "".join("#" if shaft in raised[pedal] else "." for shaft in threading) for pedal in pedaling
+        "".join(moved if shaft in tied[pedal] else left for shaft in threading) for pedal in pedaling
     ]
 
 
@@ -59,7 +62,7 @@ with open("large.json", "w") as file:
     colors = ["gold"] * SIZE
     json.dump({"drawing": drawing, "warp": colors, "weft": colors, "limits": {}}, file)
 
-type_until_saved(b"nbB" b"vhk\rxymmmrrr\x1b" b"c\x1b" b"w\x1b" b"i\x1b" b"m\tn\r", drawing)
+type_until_saved(EVERY_MODE, drawing)
 merged = saved_drawing()
 assert len(set(zip(*merged))) == SIZE - 1
 
@@ -71,3 +74,8 @@ assert weave(sheet) == merged
 listed = re.search(r"^Ends without a shaft: [\d,\s]+", sheet, re.M)[0]
 assert len(set(re.findall(r"\d+", listed))) == SIZE - 5
 assert max(len(line) for line in listed.splitlines()) <= 78
+
+type_until_saved(b"d" + EVERY_MODE, merged)
+sheet = subprocess.check_output([PROGRAM, "--print", "large.json"], encoding="utf-8")
+assert "pedals lower" in sheet and f"on {SIZE - 2} shafts" in sheet
+assert weave(sheet) == saved_drawing()

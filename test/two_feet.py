@@ -1,6 +1,6 @@
 #!/usr/bin/env python3
-"""Prints drawings of up to 1,000 by 1,000 for two feet with the built program, weaves by the
-instructions, and times the search."""
+"""Prints drawings of up to 1,000 by 1,000 for two feet with the built program, for pedals that
+raise and that lower, weaves by the instructions, and times the search."""
 import json
 import os
 import random
@@ -19,10 +19,10 @@ NONE_FITS = "No tie-up fits, even with two feet."
 CUT_SHORT = "No tie-up was found for two feet, but there may be one."
 
 
-def print_sheet(drawing, pedals, feet):
+def print_sheet(drawing, pedals, feet, shed):
     """Returns the sheet, and the least processor time that it took in three runs."""
     with open("large.json", "w") as file:
-        limits = {"pedals": pedals, "feet": feet, "longest_float": SIZE}
+        limits = {"pedals": pedals, "feet": feet, "shed": shed, "longest_float": SIZE}
         warp, weft = ["gold"] * len(drawing[0]), ["moss"] * len(drawing)
         json.dump({"drawing": drawing, "warp": warp, "weft": weft, "limits": limits}, file)
 
@@ -38,20 +38,24 @@ def print_sheet(drawing, pedals, feet):
 def weave(sheet):
     threading = " ".join(re.findall(r"^Shaft([ \d]+)$", sheet, re.M)).split()
     pedaling = " ".join(re.findall(r"^Pedal([ \d+]+)$", sheet, re.M)).split()
-    ties = re.findall(r"^Pedal (\d+) raises (.*)$", sheet, re.M)
-    raised = {pedal: set(re.findall(r"\d+", shafts)) for pedal, shafts in ties}
-    lifts = [set().union(*(raised[pedal] for pedal in press.split("+"))) for press in pedaling]
-    return ["".join("#" if shaft in lift else "." for shaft in threading) for lift in lifts]
+    verb, moved, left = ("lowers", ".", "#") if "pedals lower" in sheet else ("raises", "#", ".")
+    ties = re.findall(rf"^Pedal (\d+) {verb} (.*)$", sheet, re.M)
+    tied = {pedal: set(re.findall(r"\d+", shafts)) for pedal, shafts in ties}
+    lifts = [set().union(*(tied[pedal] for pedal in press.split("+"))) for press in pedaling]
+    return ["".join(moved if shaft in lift else left for shaft in threading) for lift in lifts]
 
 
 def check(name, picks, ends, pedals, verdict):
-    drawing = [f"{pick:0{ends}b}".replace("1", "#").replace("0", ".") for pick in picks]
-    _, time_for_one = print_sheet(drawing, pedals, "one")
-    sheet, time_for_two = print_sheet(drawing, pedals, "two")
-    assert verdict in sheet, name
-    assert weave(sheet) == drawing, name
-    assert max(map(len, re.findall(r"^(?:Pick|Pedal)[ \d+]+$", sheet, re.M))) <= 78, name
-    assert time_for_two - time_for_one < SECONDS_TO_SEARCH, (name, time_for_one, time_for_two)
+    """A pick's bits are the ends that it moves."""
+    for shed, moved, left in ("rising", "#", "."), ("sinking", ".", "#"):
+        case = (name, shed)
+        drawing = [f"{pick:0{ends}b}".replace("1", moved).replace("0", left) for pick in picks]
+        _, time_for_one = print_sheet(drawing, pedals, "one", shed)
+        sheet, time_for_two = print_sheet(drawing, pedals, "two", shed)
+        assert verdict in sheet, case
+        assert weave(sheet) == drawing, case
+        assert max(map(len, re.findall(r"^(?:Pick|Pedal)[ \d+]+$", sheet, re.M))) <= 78, case
+        assert time_for_two - time_for_one < SECONDS_TO_SEARCH, (case, time_for_one, time_for_two)
 
 
 random.seed(1)
