@@ -1,5 +1,5 @@
 // The state of the editor, and what the weaver can do to it. This knows nothing of keys or screens.
-import ./draft { Count, Draft, Study }
+import ./draft { Count, Draft, Limits, Study }
 import ./dye { Dye }
 import ./grid { Axis, Cell, Grid }
 import ./review { Review }
@@ -201,6 +201,13 @@ pub fn App.repeat_dyes(edit self, axis: Axis) {
 }
 
 pub fn App.switch_shed(edit self) {
+  spec before = old @study.draft
+  claim @draft().limits.shed != before.limits.shed
+
+  // **Nothing else that she has decided changes,** so a second switch brings back the same draft.
+  claim @grid() == before.grid and @draft().warp == before.warp and @draft().weft == before.weft
+  claim Limits { ..@draft().limits, shed: before.limits.shed } == before.limits
+
   @change((edit draft) => draft.limits.shed = draft.limits.shed.other())
 }
 

@@ -124,6 +124,9 @@ pub type Study {
   claim @setup.threading.size == @draft.grid.ends() and @setup.pedaling.size == @draft.grid.picks
   claim @floats == LongFloats.new(@draft.grid, @draft.limits.longest_float)
 
+  // **Her own loom weaves her drawing,** whichever way its pedals move the shafts.
+  claim @setup.shed == @draft.limits.shed and @setup.weaves(@draft.grid)
+
   // **The rarest are blamed.** No surplus shaft or pedal has more threads than one that's kept.
   claim setup.are_least_used(@surplus_shafts, @setup.threading)
   claim setup.are_least_used(@surplus_pedals, @setup.low_pedals())
@@ -152,6 +155,15 @@ pub fn Study.new(draft: Draft) -> Study {
     },
     setup: loom,
     failure,
+  }
+}
+
+// **She never has to thread again** for another shed, or for other feet, limits or colors.
+pub proof fn threading_follows_the_drawing(a: Draft, b: Draft) {
+  require a.grid == b.grid
+
+  claim if a.plan() returns first {
+    if b.plan() returns second { first.setup.threading == second.setup.threading }
   }
 }
 
