@@ -38,7 +38,8 @@ set of shafts that a pick's pedals move: up for a *rising shed*, and down for a 
   limits, so it's saved and can be undone. New drawings and older files have pedals that raise.
 - A pedal that lowers is tied to the shafts that it would otherwise leave down, unless two feet are needed.
   The instructions say "lower" and "lowers", and the chart's corner marks the same shafts. A solid cell of
-  the drawing is an end on top either way. Above the keys, every mode says "Pedals lower the shafts."
+  the drawing is an end on top either way. Every mode says "Pedals lower the shafts." above the keys, and
+  so does the title of the list of keys.
 - While painting, `f` switches between one foot and two. That's one of the loom's limits, so it's saved
   and can be undone. New drawings and older files have one foot.
 - Each pick takes one pedal, unless two feet are allowed and the loom lacks a pedal for each lift. Then

@@ -3,7 +3,7 @@
 Draw the weave you want, and see how to thread a loom for it. As you paint, `loom` works out the
 threading, tie-up and pedaling, previews the colored cloth, and flags floats that are too long. If
 you have too few shafts, it points out the threads to blame and suggests columns to merge. If you
-have too few pedals, it can find a tie-up for two feet.
+have too few pedals, it can find a tie-up for two feet. Your pedals may raise the shafts or lower them.
 
     stet build -o tmp/loom
     tmp/loom scarf.json            # draw; the file is made and saved as you go
@@ -42,6 +42,20 @@ If it finds none, you get the setup for one foot, and one of these:
 - "No tie-up fits, even with two feet." Every tie-up has been ruled out.
 - "No tie-up was found for two feet, but there may be one." The search was cut short.
 
+The tie-up isn't saved, and a later release may choose another for the same drawing. So keep your
+printed sheet while the warp is on the loom.
+
+## Pedals that lower the shafts
+If your loom's pedals pull their shafts down, press `d` while painting. The screen says "Pedals lower
+the shafts.", and the instructions and the chart's corner give the shafts that each pedal lowers. Your
+drawing and its threading stay the same, and a solid cell is still an end on top. The setting is saved
+with the drawing, and `d` again goes back to pedals that raise.
+
+With one foot, each pedal is tied to the shafts that it would otherwise leave down. That doesn't work
+where a pick takes two pedals, since each would pull down shafts that the other should leave up. So
+there `loom` searches afresh, and `d` can change the pedaling, the number of pedals, and whether a tie-up
+fits at all. Take the tie-up and the pedaling from the same sheet.
+
 ## If the file can't be saved
 The screen says "Not saved". If that's still so when you leave, even by closing the terminal, the
 drawing goes in a new file in `loom-rescued`, in your home folder. For `scarf.json` that's
@@ -52,10 +66,13 @@ you left by closing the terminal. There's no rescue after `kill -9` or a power c
 
 ## What's proved, and what's tested
 Proved, for every drawing:
-- The threading, tie-up and pedaling that are worked out raise each end exactly where it's drawn on
-  top. Two ends share a shaft just when their columns are the same, no two pedals raise the same
-  shafts, and no shaft or pedal is idle. That holds with one foot or two, but the search for two feet
-  isn't proved. That its pedals raise the right shafts, and fit your loom, is checked on every call.
+- The threading, tie-up and pedaling that are worked out have each end up exactly where it's drawn on
+  top, whether your pedals raise or lower. Two ends share a shaft just when their columns are the same,
+  no two pedals are tied alike, and no shaft or pedal is idle. That holds with one foot or two, but the
+  search for two feet isn't proved. That its pedals move the right shafts, and fit your loom, is checked
+  on every call.
+- Switching between pedals that raise and lower changes no cell, color or other limit, and never the
+  threading.
 - Two feet never change the threading. If you allow only one, or have a pedal for each different pick,
   or no tie-up is found, the setup is the one for one foot.
 - On up to four shafts, the search is never cut short.
@@ -63,7 +80,8 @@ Proved, for every drawing:
   across the edge of the repeat, and every thread that's never woven in. It has each once, and nothing
   else.
 - The setup and the floats that the editor holds are always those of the drawing as it is now, under
-  your own limits. The setup depends on nothing but the drawing, the loom's pedals and your feet.
+  your own limits. The setup depends on nothing but the drawing, the loom's pedals, which way they move
+  the shafts, and your feet.
 - As many shafts, and as many pedals, are picked out for a `!` as your loom is short of, and they're
   the least used.
 - The list of ends to blame has just the ends on those shafts, each once and in rising order, and
@@ -94,6 +112,8 @@ Only tested:
   models, and the marks for a merge or a stamp, and the count of changes out of sight, with what Enter
   or Space then does. They check that no words are cut off at 80 by 24.
 - The printed sheet. Tests weave and wind colors by its words, and compare its floats with a plain model.
+- That pressing `d` twice brings back the same instructions, and that with one foot it changes only
+  their tie-up.
 - That the threads that the sheet names, and those that `b` and `B` go to, have a `!` on the screen.
 - That the first suggestion changes the fewest cells, and that the one on the screen is for the drawing
   as it is now.
