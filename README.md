@@ -66,38 +66,36 @@ you left by closing the terminal. There's no rescue after `kill -9` or a power c
 
 ## What's proved, and what's tested
 Proved, for every drawing:
-- The threading, tie-up and pedaling that are worked out have each end up exactly where it's drawn on
-  top, whether your pedals raise or lower. Two ends share a shaft just when their columns are the same,
-  no two pedals are tied alike, and no shaft or pedal is idle. That holds with one foot or two, but the
-  search for two feet isn't proved. That its pedals move the right shafts, and fit your loom, is checked
-  on every call.
+- The setup (the threading, tie-up and pedaling) weaves exactly what you drew, with one foot or two, and
+  with pedals that raise or lower. Two ends share a shaft just when their columns are the same, no two
+  pedals are tied alike, and no shaft or pedal is idle. The search for two feet isn't itself proved. Its
+  tie-up is checked on every call, and the program stops if that's wrong or takes too many pedals.
 - Switching between pedals that raise and lower changes no cell, color or other limit, and never the
   threading.
-- Two feet never change the threading. If you allow only one, or have a pedal for each different pick,
-  or no tie-up is found, the setup is the one for one foot.
+- Two feet never change the threading. You get the setup for one foot if you allow only one, if you have
+  a pedal for each different pick, or if no tie-up is found. That your own settings for feet and pedals
+  are the ones used for that choice is only tested.
 - On up to four shafts, the search is never cut short.
 - The list of long floats has every float that's too long, along ends and picks, on either face and
   across the edge of the repeat, and every thread that's never woven in. It has each once, and nothing
   else.
-- The setup and the floats that the editor holds are always those of the drawing as it is now, under
-  your own limits. The setup depends on nothing but the drawing, the loom's pedals, which way they move
-  the shafts, and your feet.
-- As many shafts, and as many pedals, are picked out for a `!` as your loom is short of, and they're
-  the least used.
-- The list of ends to blame has just the ends on those shafts, each once and in rising order, and
-  likewise for picks. Going to the next one stays on the same pick or end, lands on one if there's any,
-  passes over none, and doesn't change the draft.
-- There's a merge to suggest whenever there are two shafts. The cells listed for it are exactly those
-  in which the merged drawing differs. It frees one shaft, by making its ends like the end that it
-  names, and leaves the other shafts' ends alone. It changes no color and none of the loom's limits.
-  Taking it gives just that merged draft.
-- Pressing a stamp leaves every cell as its preview worked it out, and changes no color or limit.
-- Every edit keeps the draft that it replaces. Undo brings back exactly that draft, and redo the one
-  that was undone.
-- A rescue only makes folders, and saves files by a call that refuses a name that's taken. The path
-  that it reports is one that it saved.
+- The setup and the floats are always those of the drawing as it is now, and the floats go by your own
+  limit. Within one release, the same drawing and loom always get the same setup.
+- If your loom is short of shafts or pedals, just that many are picked out for a `!`, and they're the
+  least used.
+- The lists of threads to blame have just the ends on those shafts and the picks on those pedals, each
+  once and in rising order. Going to the next such thread skips none, keeps your place in the other
+  direction, and changes nothing in the drawing.
+- There's a merge to suggest whenever there are two shafts or more. It frees one shaft, by making that
+  shaft's ends like the end that it names. Taking it changes exactly the cells that it lists, and no
+  other end, color or limit.
+- Pressing a stamp gives the cells that were worked out for its preview, and changes no color or limit.
+- Until you quit, every edit can be undone, and undo brings back exactly what you had. Redo brings back
+  what was undone, until you make a new edit.
+- A rescue only makes folders and new files, so it writes over nothing. The file that it names is one
+  that it saved.
 
-The proofs stop at those results. They don't cover the keys, the screen, the printed words or what's in
+The proofs stop at those results. They don't cover the keys, the screen, the printed sheet or what's in
 the files.
 
 Only tested:
