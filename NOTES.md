@@ -5,10 +5,7 @@ is a row. A *float* is a stretch where a thread passes others without being wove
 set of shafts that a pick's pedals move: up for a *rising shed*, and down for a *sinking shed*.
 
 ## Open questions
-- With two feet, is it all right that `d` can change the pedaling, the number of pedals and whether a
-  tie-up fits? The request was to tie each pedal to the shafts that it would otherwise leave down. But two
-  such pedals together pull down shafts that should stay up, which breaks rule 1. And pedals that lower may
-  fit where those that raise don't (rule 10). So where two feet are needed, each kind gets its own search.
+None.
 
 ## Rules that must always hold
 1. If I thread, tie and pedal the loom as printed or as charted, with one foot or two, and with pedals
@@ -29,6 +26,9 @@ set of shafts that a pick's pedals move: up for a *rising shed*, and down for a 
 11. The same drawing and loom always get the same setup, on screen and printed, whatever edits led
     there and however busy the computer is.
 12. `d` never changes my drawing or its threading, and pressing it twice brings back the same instructions.
+13. After any session I can get back the drawing that I opened, so long as a copy can be written. A copy
+    never writes over any file.
+14. No words are cut off at 80 by 24.
 
 ## Other rules
 - A pedal moves the shafts that it's tied to, and two pedals move every shaft that's tied to either. Shafts
@@ -40,6 +40,7 @@ set of shafts that a pick's pedals move: up for a *rising shed*, and down for a 
   The instructions say "lower" and "lowers", and the chart's corner marks the same shafts. A solid cell of
   the drawing is an end on top either way. Every mode says "Pedals lower the shafts." above the keys, and
   so does the title of the list of keys.
+- Where two feet are needed, `d` may change the pedaling, the number of pedals and whether a tie-up fits.
 - While painting, `f` switches between one foot and two. That's one of the loom's limits, so it's saved
   and can be undone. New drawings and older files have one foot.
 - Each pick takes one pedal, unless two feet are allowed and the loom lacks a pedal for each lift. Then
@@ -86,6 +87,13 @@ set of shafts that a pick's pedals move: up for a *rising shed*, and down for a 
   Either way the exit code is 1, unless a signal ended the session.
 - A rescue is named as `1-drawing.json` if the file's own name is too long to take a number, or its path
   ends in no name. It skips a number that another window has been writing for two seconds.
+- Before a session first tries to save a change to a file that it opened, the file as it was opened is
+  copied, byte for byte, to `$HOME/loom-earlier`, which is made only then. That's so even if the save
+  then fails or is refused. The copy is named as a rescue is, and the message on leaving gives its path.
+  A new file, a Ctrl-S with nothing edited, and an edit that's undone before it's saved make none.
+- A copy that fails doesn't stop the save or change the exit code. It's tried again at each later save and
+  on leaving, and if there's still none, the message says so. A session makes one copy, though a disk that
+  fails just as that gets its name may leave a second.
 - After a signal, the keys already read are handled, and then the drawing is saved. The program has ten
   minutes for that. Once it has left the screen, further signals that ask it to stop are ignored.
 - Saves take turns with other `loom` windows, and with no other program.
