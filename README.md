@@ -56,6 +56,20 @@ where a pick takes two pedals, since each would pull down shafts that the other 
 there `loom` searches afresh, and `d` can change the pedaling, the number of pedals, and whether a tie-up
 fits at all. Take the tie-up and the pedaling from the same sheet.
 
+## Getting an earlier drawing back
+Undo lasts until you quit. So before a session first saves a change to a file that you opened, `loom`
+keeps the drawing as you opened it, with its colors and limits, in `loom-earlier` in your home folder.
+For `scarf.json` that's `1-scarf.json`, or the lowest number that's free, and the message on leaving gives
+the path. To get the drawing back, quit, and copy it over your file:
+
+    tmp/loom ~/loom-earlier/1-scarf.json          # look at it first
+    cp ~/loom-earlier/1-scarf.json scarf.json
+
+The copies are yours to delete, and `loom` never removes one or writes another over it. A number that you
+free is used again, so go by the files' dates to find the latest. Looking, printing and starting a new file
+make no copy. If one can't be made, or HOME isn't set, your drawing is saved as usual, and you're told on
+leaving that no earlier copy was kept.
+
 ## If the file can't be saved
 The screen says "Not saved". If that's still so when you leave, even by closing the terminal, the
 drawing goes in a new file in `loom-rescued`, in your home folder. For `scarf.json` that's

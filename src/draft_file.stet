@@ -44,9 +44,16 @@ const wait_for_turn = 2s
 
 type Attempt = not_made | worked | failed
 
+// What has come of copying the file as it was opened.
+pub type EarlierCopy = not_needed | kept(Path) | not_kept(reason: Text)
+
 pub type DraftFile {
   path: Path,
   pub readonly draft: Frozen<Draft>,  // as it was last read or saved
+  opened: Frozen<List<u8>>? = none,  // none for a new file
+  is_edited: Bool = false,  // whether there has been a change to save, even if it's undone
+  earlier_folder: Path? = none,
+  pub readonly earlier_copy: EarlierCopy = :not_needed,
 
   // A write can fail after it has replaced the file. So from then until one works, the file may not
   // hold `draft`, and either its old contents or the new ones count as ours.
@@ -58,15 +65,18 @@ pub type DraftFile {
 }
 
 // A missing file stands for the starter draft, and isn't made until that's changed.
-pub fn DraftFile.open(path: Path) -> DraftFile {
-  DraftFile.open_existing(path) catch io.Error { reason: :missing, .. } {
+pub fn DraftFile.open(path: Path, earlier_folder: Path? = none) -> DraftFile {
+  var file = DraftFile.open_existing(path) catch io.Error { reason: :missing, .. } {
     DraftFile { path, draft: Frozen.of(Draft.starter()), our_contents: [] }
   }
+
+  file.earlier_folder = earlier_folder
+  file
 }
 
 pub fn DraftFile.open_existing(path: Path) -> DraftFile {
-  contents = io.read(path)
-  DraftFile { path, draft: Frozen.of(decode(contents)), our_contents: [Frozen.of(contents)] }
+  opened = Frozen.of(io.read(path))
+  DraftFile { path, draft: Frozen.of(decode(opened.value)), opened, our_contents: [opened] }
 }
 
 // Sees that the file holds the draft, or fails if that would write over someone else's changes. A
@@ -90,6 +100,9 @@ pub fn DraftFile.save(edit self, draft: Draft) {
 pub fn DraftFile.overwrite(edit self, draft: Draft) { @write(draft, overwrites: @has_conflict) }
 
 fn DraftFile.write(edit self, draft: Draft, overwrites: Bool) {
+  if draft != @draft.value { @is_edited = true }
+  @keep_earlier()
+
   contents = Frozen.of(contents_of(draft))
   @last_write = :failed
   path = copy @path
@@ -103,7 +116,10 @@ fn DraftFile.write(edit self, draft: Draft, overwrites: Bool) {
     contents.value
   })
 
-  self = DraftFile { path, draft: Frozen.of(draft), last_write: :worked, our_contents: [contents] }
+  @draft = Frozen.of(draft)
+  @last_write = :worked
+  @our_contents = [contents]
+  @has_conflict = false
 }
 
 fn DraftFile.is_ours(self, found: [u8]) -> Bool { @our_contents.any(ours => ours.value == found) }
@@ -111,6 +127,23 @@ fn DraftFile.is_ours(self, found: [u8]) -> Bool { @our_contents.any(ours => ours
 // If the file can't be read, the write that follows makes it again or says what's wrong.
 fn DraftFile.is_still_ours(self) -> Bool {
   @is_ours(io.read(@path)) catch _ { false }
+}
+
+// Where a drawing is kept as it was opened. There's no such place unless HOME is set.
+pub fn earlier_folder() -> Path? {
+  settings.path("HOME/loom-earlier") catch _ { none }
+}
+
+// Copies the file as it was opened, if it has been edited and has no copy yet. A failure is only
+// recorded, since it mustn't stop a save.
+pub fn DraftFile.keep_earlier(edit self) {
+  if not @is_edited or @earlier_copy is :kept(_) { return }
+  opened = @opened else return
+  @earlier_copy = if @earlier_folder is some(folder) {
+    EarlierCopy.kept(@save_aside(opened.value, folder)) catch e { :not_kept("{e}") }
+  } else {
+    :not_kept("HOME isn't set")
+  }
 }
 
 // Where a drawing goes if its own file can't be saved. There's no such place unless HOME is set.
@@ -124,7 +157,10 @@ pub fn DraftFile.rescue(self, draft: Draft, folder: Path) -> Path {
   claim never uses files except [io.make_folders, io.save_new]
   claim if succeeds { io.save_new(result) returned _ }
 
-  contents = contents_of(draft)
+  @save_aside(contents_of(draft), folder)
+}
+
+fn DraftFile.save_aside(self, contents: [u8], folder: Path) -> Path {
   io.make_folders(folder)
   name = @path.name() else return save_numbered(folder, spare_name, contents)
   save_numbered(folder, "{name}", contents) catch io.Error { reason: :invalid, .. } {

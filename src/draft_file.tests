@@ -288,3 +288,65 @@ test "whatever fails as windows close at once, each rescue that's reported outla
     }
   }
 }
+
+fn open_with_copies(version: Version) -> DraftFile {
+  io.save("scarf.json", encode(numbered(version)))
+  DraftFile.open("scarf.json", "earlier")
+}
+
+fn earlier_draft(file: DraftFile) -> Draft? {
+  :kept(path) = file.earlier_copy else return none
+  DraftFile.open_existing(path).draft.value
+}
+
+test "a session has one copy of what it opened, from its first change on" (steps: List<Step>) {
+  var file = open_with_copies(1), has_changed = false
+  for step in steps.first_items(20) {
+    match step {
+      :save(version) => file.save(numbered(version)) catch Problem.changed_elsewhere {}
+      :overwrite(version) => file.overwrite(numbered(version)) catch Problem.changed_elsewhere {}
+      :another_writes => io.save("scarf.json", "theirs")
+      :another_deletes => io.remove("scarf.json")
+    }
+
+    if step is :save(version) | :overwrite(version) and version != 1 { has_changed = true }
+    if has_changed {
+      expect io.list_names("earlier") == ["1-scarf.json"]
+      expect io.read("earlier/1-scarf.json") == encode(numbered(1))
+    } else {
+      expect not io.exists("earlier")
+    }
+  }
+}
+
+test "after a power cut in the first save, what she opened is in her file or in the copy" {
+  file = open_with_copies(1)
+  Disk.garbles_torn_writes = true
+  changes = each(0..=24)
+  Disk.power_loss_after = changes
+  expect saves(file, numbered(2)) or changes < 24  // The last cut comes after the save's end.
+  Disk.restart(each(0..10))
+  expect draft_on_disk() == numbered(1) or io.read("earlier/1-scarf.json") == encode(numbered(1))
+}
+
+test "whichever call to the disk fails, the next save leaves a copy of what she opened" {
+  var file = open_with_copies(1)
+  save_on_failing_disk(edit file, numbered(2), each(0..2 * calls_in_a_save))
+  expect draft_on_disk() == numbered(2) or earlier_draft(file) == numbered(1)
+
+  file.save(numbered(3))
+  Disk.restart(0)
+  expect draft_on_disk() == numbered(3) and earlier_draft(file) == numbered(1)
+}
+
+test "windows that first save at once each get an earlier copy of their own" {
+  files = [open_with_copies(1), open_with_copies(2), open_with_copies(3)]
+  kept = tasks.map(files, 3, opened => {
+    var file = copy opened
+    file.save(numbered(0)) catch Problem.changed_elsewhere {}
+    earlier_draft(file)
+  })
+
+  expect kept == [some(numbered(1)), some(numbered(2)), some(numbered(3))]
+  expect io.list_names("earlier") == ["1-scarf.json", "2-scarf.json", "3-scarf.json"]
+}

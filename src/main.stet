@@ -5,12 +5,13 @@ import cli
 import io
 import screen_io { ScreenIo }
 import sockets
+import system
 import terminal
 import extra/term_ui as ui
 import extra/tui
 import ./app { App }
 import ./draft { Study }
-import ./draft_file { DraftFile }
+import ./draft_file { DraftFile, EarlierCopy }
 import ./sheet
 import ./view
 
@@ -92,7 +93,10 @@ fn run_on_screen(edit session: Session) -> ui.Ending {
 }
 
 fn edit_draft(path: Path) -> u8 {
-  file = DraftFile.open(path) catch e { return io.report(1, "loom: can't open the file: {e}") }
+  file = DraftFile.open(path, draft_file.earlier_folder()) catch e {
+    return io.report(1, "loom: can't open the file: {e}")
+  }
+
   var session = Session {
     app: App.new(file.draft.value),
     file,
@@ -101,7 +105,20 @@ fn edit_draft(path: Path) -> u8 {
 
   // The screen still gets these. After it, a second Ctrl-C or a terminal that's closed just after q
   // mustn't cut the last save short.
-  sockets.ignore_signals([:int, :term, :hup, :quit], () => run_and_save(edit session))
+  sockets.ignore_signals([:int, :term, :hup, :quit], () => {
+    exit_code = run_and_save(edit session)
+    session.file.keep_earlier()  // If that has failed so far, this is its last chance.
+    report_earlier(session.file.earlier_copy)
+    exit_code
+  })
+}
+
+fn report_earlier(earlier: EarlierCopy) {
+  match earlier {
+    :not_needed => {}
+    :kept(path) => Log.line("loom: the drawing as you opened it is in {path}")
+    :not_kept(reason) => Log.line("loom: no earlier copy was kept: {system.unquoted_line(reason)}")
+  }
 }
 
 fn run_and_save(edit session: Session) -> u8 {

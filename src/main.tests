@@ -395,6 +395,80 @@ test "however she leaves, her edited drawing is in her file or else in a rescue 
   }
 }
 
+fn start_with(draft: Draft) {
+  run_as_written()
+  set_home()
+  io.make_folders("home")
+  io.save("scarf.json", draft_file.encode(draft))
+}
+
+// Runs main, and leaves time for a save after each run of keys.
+fn run_slowly(keys: [Str]) -> u8 {
+  for at, typed in keys { Stdin.after(100ms + 1500ms * at, typed) }
+  main()
+}
+
+fn says_kept(name: Str) -> Text {
+  "loom: the drawing as you opened it is in home/loom-earlier/{name}"
+}
+
+test "each session that changes a file keeps one copy of what it opened, and says where" {
+  start_with(Draft.starter())
+  expect run_slowly(["srrr ", "\x1bd", "q"]) == 0 and Log.lines == [says_kept("1-scarf.json")]
+  expect io.list_names("home/loom-earlier") == ["1-scarf.json"]
+
+  expect run_slowly([" q"]) == 0 and Log.lines[1..] == [says_kept("2-scarf.json")]
+  plain_weave = type_into(Draft.starter(), "srrr \x1bd").app.draft()
+  expect is_in_file(plain_weave, "home/loom-earlier/2-scarf.json")
+  expect is_in_file(Draft.starter(), "home/loom-earlier/1-scarf.json")
+}
+
+test "looking, printing and starting a new file make no copy, and say nothing of one" {
+  start_with(Draft.starter())
+  expect run_slowly([each("lj", "\x13", " u"), "iq"]) == 0
+  Env.arguments = ["--print", "scarf.json"]
+  expect main() == 0
+  Env.arguments = ["new.json"]
+  expect run_slowly([" ", "dq"]) == 0
+  expect io.list_names("home").is_empty() and Log.lines.is_empty()
+}
+
+test "if no copy can be made, the edit is saved as usual, and she's told on leaving" {
+  start_with(Draft.starter())
+  io.save("home/loom-earlier", "a plain file")
+  if each(false, true) { Env.vars = Map() }
+  expect run_slowly([" q"]) == 0 and first_saved_pick() == flipped
+  expect Fs.files.size == 2 and Fs.files["home/loom-earlier"] == "a plain file"
+  expect Log.lines is [line] and line.starts_with("loom: no earlier copy was kept: ")
+}
+
+test "a copy that couldn't be made at first is made on leaving" {
+  start_with(Draft.starter())
+  io.save("home/loom-earlier", "a plain file")
+  (exit_code, _) = tasks.all(
+    () => run_slowly([" ", "q"]),
+    () => {
+      expect not screen_after(1300ms).contains("Not saved") and first_saved_pick() == flipped
+      io.remove("home/loom-earlier")
+    },
+  )
+  expect exit_code == 0 and Log.lines == [says_kept("1-scarf.json")]
+  expect is_in_file(Draft.starter(), "home/loom-earlier/1-scarf.json")
+}
+
+test "however she leaves, she can get back the drawing, colors and limits that she opened" (
+  design: Design,
+  leaving: Leaving,
+  waits_for_save: Bool,
+) {
+  start_with(design.draft())
+  Stdin.after(100ms, " +dc3")
+  leave_after(if waits_for_save { 1500ms } else { 200ms }, leaving)
+  expect main() == if leaving is :q { 0 } else { 130 }
+  expect is_in_file(design.draft(), "home/loom-earlier/1-scarf.json")
+  expect Log.lines == [says_kept("1-scarf.json")]
+}
+
 // What a terminal with these variables shows of a draft, after the keys.
 fn screen_of(draft: Draft, keys: Str, vars: [(Text, Text)]) -> Text {
   run_as_written()

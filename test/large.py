@@ -16,11 +16,12 @@ import time
 
 SIZE = 1000
 PROGRAM = os.environ["PROGRAM"]
+os.environ["HOME"] = os.getcwd()  # The earlier copies go there.
 EVERY_MODE = b"nbB" b"vhk\rxymmmrrr\x1b" b"c\x1b" b"w\x1b" b"i\x1b" b"m\tn\r"
 
 
-def saved_drawing():
-    with open("large.json") as file:
+def saved_drawing(path="large.json"):
+    with open(path) as file:
         return json.load(file)["drawing"]
 
 
@@ -65,6 +66,7 @@ with open("large.json", "w") as file:
 type_until_saved(EVERY_MODE, drawing)
 merged = saved_drawing()
 assert len(set(zip(*merged))) == SIZE - 1
+assert saved_drawing("loom-earlier/1-large.json") == drawing
 
 sheet = subprocess.check_output([PROGRAM, "--print", "large.json"], encoding="utf-8")
 assert f"on {SIZE - 1} shafts" in sheet
@@ -79,3 +81,4 @@ type_until_saved(b"d" + EVERY_MODE, merged)
 sheet = subprocess.check_output([PROGRAM, "--print", "large.json"], encoding="utf-8")
 assert "pedals lower" in sheet and f"on {SIZE - 2} shafts" in sheet
 assert weave(sheet) == saved_drawing()
+assert saved_drawing("loom-earlier/2-large.json") == merged

@@ -73,6 +73,32 @@ def close_after_another_writes():
     assert sheet.decode().startswith("One repeat is 12 ends × 12 picks, on 5 shafts and 5 pedals.")
 
 
+def home_with_a_drawing():
+    home = new_home()
+    with open(f"{home}/scarf.json", "w") as file:
+        json.dump({"drawing": ["#."], "warp": ["gold"] * 2, "weft": ["moss"], "limits": {}}, file)
+    return home, f"{home}/scarf.json"
+
+
+def close_after_a_slip():
+    home, path = home_with_a_drawing()
+    window = Window(home, path)
+    assert os.listdir(home) == ["scarf.json"]
+    window.type(b" ", until=b"Shafts: 1")
+    window.close()
+    assert window.program.wait(20) == -signal.SIGHUP
+    assert first_pick(path) == ".." and first_pick(f"{home}/loom-earlier/1-scarf.json") == "#."
+
+
+def quit_with_nowhere_for_a_copy():
+    home, path = home_with_a_drawing()
+    open(f"{home}/loom-earlier", "w").close()
+    window = Window(home, path)
+    window.type(b" q", until=b"no earlier copy was kept")
+    assert window.program.wait(20) == 0 and first_pick(path) == ".."
+    window.close()
+
+
 def close_many_at_once():
     home = new_home()
     windows = [Window(home, "missing/scarf.json") for _ in range(8)]
@@ -127,6 +153,8 @@ def signal_while_it_leaves(keys, second, can_save):
 
 
 close_after_another_writes()
+close_after_a_slip()
+quit_with_nowhere_for_a_copy()
 close_many_at_once()
 close_while_it_is_busy()
 for keys in [b"q", b"\x03"]:
