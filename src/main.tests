@@ -469,6 +469,39 @@ test "however she leaves, she can get back the drawing, colors and limits that s
   expect Log.lines == [says_kept("1-scarf.json")]
 }
 
+const out_of_date = "Something else has changed the file. Open it again to see the change."
+
+// Runs main on the instructions for a twill, while a second window saves pedals that lower. Returns
+// the exit code, and the screen before and after the keys.
+fn run_beside_a_second_window(keys: Str) -> (u8, (Text, Text)) {
+  start_with(Draft.starter())
+  tasks.all(
+    () => run_slowly(["i", "l", keys, "q"]),
+    () => {
+      _ = tasks.sleep(500ms)
+      var second = DraftFile.open("scarf.json")
+      second.save(lowered_twill())
+      (screen_after(2s), screen_after(2s))
+    },
+  )
+}
+
+fn lowered_twill() -> Draft { type_into(Draft.starter(), "d").app.draft() }
+
+test "a window says that its tie-up is out of date, and leaves the file to the other" {
+  (exit_code, (screen, _)) = run_beside_a_second_window("l")
+  expect screen.contains(out_of_date) and screen.contains("Pedal 1 raises")
+  expect exit_code == 0 and is_in_file(lowered_twill(), "scarf.json")
+  expect io.list_names("home").is_empty()
+}
+
+test "once she edits an out-of-date drawing, the warning is that it isn't saved" {
+  (exit_code, (before, after)) = run_beside_a_second_window("\x1b ")
+  expect before.contains(out_of_date) and not after.contains(out_of_date)
+  expect after.contains("Not saved (Ctrl-S to overwrite): something else has changed the file")
+  expect exit_code == 1 and is_in_file(lowered_twill(), "scarf.json")
+}
+
 // What a terminal with these variables shows of a draft, after the keys.
 fn screen_of(draft: Draft, keys: Str, vars: [(Text, Text)]) -> Text {
   run_as_written()
