@@ -502,6 +502,55 @@ test "once she edits an out-of-date drawing, the warning is that it isn't saved"
   expect exit_code == 1 and is_in_file(lowered_twill(), "scarf.json")
 }
 
+type Meddling = replaces | puts_back | removes | leaves_alone
+
+fn meddle(meddling: Meddling, opened: List<u8>?) {
+  match meddling {
+    :replaces => io.save("scarf.json", "theirs")
+    :puts_back if opened is some(contents) => io.save("scarf.json", contents)
+    :puts_back | :removes => io.remove("scarf.json")
+    :leaves_alone => {}
+  }
+}
+
+test "an unedited window warns just while the file is another's, and never writes over it" (
+  steps: [(Meddling, Bool); 4],
+  mode: u8,
+  is_new: Bool,
+  leaving: Leaving,
+) {
+  start_with(Draft.starter())
+  if is_new { io.remove("scarf.json") }
+  opened: List<u8>? = Fs.files.get("scarf.json")
+  keys = ["l", "v", "s", "m", "c", "w", "i", "?"][mode % 8]
+  Stdin.after(100ms, keys)
+  for at, (_, presses_ctrl_s) in steps {
+    if presses_ctrl_s { Stdin.after(700ms + 2s * at, "\x13") }
+  }
+
+  if keys == "?" { Stdin.after(8600ms, "?") }
+  leave_after(8700ms, leaving)
+  (exit_code, at_last) = tasks.all(
+    () => main(),
+    () => {
+      _ = tasks.sleep(500ms)
+      for at, (meddling, _) in steps {
+        meddle(meddling, opened)
+        (files, is_theirs) = (copy Fs.files, is_file_theirs())
+        screen = screen_after(2s)
+        expect screen.contains(out_of_date) == is_theirs
+        expect not screen.contains("Not saved") and not screen.contains("…")
+        has_asked_to_save = steps[..at + 1].any(step => step.1)
+        if is_theirs or not has_asked_to_save { expect Fs.files == files }
+      }
+
+      copy Fs.files
+    },
+  )
+  expect exit_code == if leaving is :q { 0 } else { 130 }
+  expect Fs.files == at_last and io.list_names("home").is_empty()
+}
+
 // What a terminal with these variables shows of a draft, after the keys.
 fn screen_of(draft: Draft, keys: Str, vars: [(Text, Text)]) -> Text {
   run_as_written()
