@@ -76,9 +76,14 @@ None.
 - A drawing has at least one end and one pick, and no largest size. Undo lasts for the session.
 - Changes are saved every second, at Ctrl-Z, and on leaving. A new file isn't made until something is
   changed, or Ctrl-S is pressed.
+- Until something has been edited, the file is checked every second. While it holds other bytes than were
+  opened or saved, or a folder is in its place, every mode says "Something else has changed the file. Open
+  it again to see the change." That includes a new file that something else makes first. The window keeps
+  its drawing, Ctrl-S does nothing, and leaving writes nothing and is no failure. The warning goes if the
+  file is put back or removed, and stays as it was while the file can't be read.
 - Once something has been edited, the file is checked every second, and on leaving. If it has gone,
   it's made again. If something else has changed it, saving stops until Ctrl-S writes over it.
-  Ctrl-S does that only while the warning offers it. At other times it just saves at once.
+  Ctrl-S does that only while the warning offers it. With no warning, it just saves at once.
 - A save that fails is tried again every second, even if the edit has since been undone.
 - If the save on leaving fails, the drawing goes in a new file in `$HOME/loom-rescued`, which is made
   only then, along with the home folder if that's missing. Its name is the file's own after the lowest

@@ -70,6 +70,11 @@ free is used again, so go by the files' dates to find the latest. Looking, print
 make no copy. If one can't be made, or HOME isn't set, your drawing is saved as usual, and you're told on
 leaving that no earlier copy was kept.
 
+## If something else changes the file
+A window in which you've edited nothing says so within two seconds, and goes on showing the drawing that
+it opened. Quit and open the file again to see the change. If you edit instead, the warning becomes "Not
+saved", and only then can Ctrl-S write your drawing over the other.
+
 ## If the file can't be saved
 The screen says "Not saved". If that's still so when you leave, even by closing the terminal, the
 drawing goes in a new file in `loom-rescued`, in your home folder. For `scarf.json` that's

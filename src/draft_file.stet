@@ -62,6 +62,9 @@ pub type DraftFile {
 
   // Whether the last `save` stopped at someone else's changes, so that the weaver has to choose.
   pub readonly has_conflict: Bool = false,
+
+  // Whether the file was someone else's at the last look, and she had edited nothing.
+  pub readonly is_out_of_date: Bool = false,
 }
 
 // A missing file stands for the starter draft, and isn't made until that's changed.
@@ -82,13 +85,16 @@ pub fn DraftFile.open_existing(path: Path) -> DraftFile {
 // Sees that the file holds the draft, or fails if that would write over someone else's changes. A
 // draft that has only been looked at has no work to lose, so its file is left alone.
 pub fn DraftFile.save(edit self, draft: Draft) {
+  @has_conflict = false
+  @notice_changes(draft)
+  if @is_out_of_date { return }
+
   needs_writing = draft != @draft.value or match @last_write {
     :not_made => false
     :worked => not @is_still_ours()
     :failed => true
   }
 
-  @has_conflict = false
   if not needs_writing { return }
   @write(draft, overwrites: false) catch Problem.changed_elsewhere {
     @has_conflict = true
@@ -97,10 +103,25 @@ pub fn DraftFile.save(edit self, draft: Draft) {
 }
 
 // Writes the draft now, but over someone else's changes only once `save` has reported them.
-pub fn DraftFile.overwrite(edit self, draft: Draft) { @write(draft, overwrites: @has_conflict) }
+pub fn DraftFile.overwrite(edit self, draft: Draft) {
+  @notice_changes(draft)
+  if not @is_out_of_date { @write(draft, overwrites: @has_conflict) }
+}
+
+// Notices her first change, and until then anyone else's. An unreadable file tells nothing new.
+fn DraftFile.notice_changes(edit self, draft: Draft) {
+  @is_edited = @is_edited or draft != @draft.value
+  @is_out_of_date = not @is_edited and (@holds_something_else() catch _ { @is_out_of_date })
+}
+
+fn DraftFile.holds_something_else(self) -> Bool {
+  found = io.stat(@path) else return false
+
+  // A drawing can be opened from a pipe, and reading that again could wait forever.
+  found.kind is :folder or (found.kind is :file and not @is_ours(io.read(@path)))
+}
 
 fn DraftFile.write(edit self, draft: Draft, overwrites: Bool) {
-  if draft != @draft.value { @is_edited = true }
   @keep_earlier()
 
   contents = Frozen.of(contents_of(draft))
@@ -118,8 +139,11 @@ fn DraftFile.write(edit self, draft: Draft, overwrites: Bool) {
 
   @draft = Frozen.of(draft)
   @last_write = :worked
-  @our_contents = [contents]
   @has_conflict = false
+  @our_contents = [contents]
+
+  // A Ctrl-S with nothing edited may have laid the file out afresh, but it can still be put back.
+  if not @is_edited and @opened is some(opened) { @our_contents.push_unique(opened) }
 }
 
 fn DraftFile.is_ours(self, found: [u8]) -> Bool { @our_contents.any(ours => ours.value == found) }

@@ -79,11 +79,12 @@ test "each save of a session reaches the file, even one that undoes the last" {
 type Step = save(Version) | overwrite(Version) | another_writes | another_deletes
 
 test "a save is refused just while the file is someone else's" (steps: List<Step>) {
-  var file = DraftFile.open("scarf.json"), has_drawn = false
+  var file = DraftFile.open("scarf.json"), has_drawn = false, has_written = false
   var expected: List<u8>? = none, is_theirs = false, is_warned = false
   for step in steps.first_items(20) {
     match step {
-      :save(0) if not has_drawn => file.save(numbered(0))
+      :save(0) if not has_drawn and (is_theirs or not has_written) => file.save(numbered(0))
+      :overwrite(0) if not has_drawn and is_theirs => file.overwrite(numbered(0))
       :save(version) if is_theirs => {
         expect file.save(numbered(version)) fails Problem.changed_elsewhere
         has_drawn = true  // Undoing the edit doesn't put her drawing back in the file.
@@ -100,7 +101,8 @@ test "a save is refused just while the file is someone else's" (steps: List<Step
           file.overwrite(numbered(version))
         }
 
-        has_drawn = true
+        has_drawn = has_drawn or version != 0
+        has_written = true
         is_warned = false
         is_theirs = false
         expected = concat([encode(numbered(version)), "\n"])
@@ -118,6 +120,9 @@ test "a save is refused just while the file is someone else's" (steps: List<Step
     }
 
     expect Fs.files.get("scarf.json") == expected
+    if step is :save(_) | :overwrite(_) {
+      expect file.is_out_of_date == (is_theirs and not has_drawn)
+    }
   }
 }
 
@@ -225,6 +230,24 @@ test "a file that was written by hand is left as it is until the drawing changes
 
   file.save(numbered(2))
   expect draft_on_disk() == numbered(2)
+}
+
+test "a file that can't be read for a while is as out of date as it was" {
+  io.save("scarf.json", encode(numbered(1)))
+  var file = DraftFile.open("scarf.json")
+  is_theirs = each(false, true)
+  if is_theirs { io.save("scarf.json", "theirs") }
+  file.save(numbered(1))
+  Fs.denied = ["scarf.json"]
+  file.save(numbered(1))
+  expect file.is_out_of_date == is_theirs
+}
+
+test "a folder in the file's place is a change too" {
+  var file = DraftFile.open("scarf.json")
+  io.make_folders("scarf.json")
+  file.save(numbered(0))
+  expect file.is_out_of_date
 }
 
 test "saves that keep failing don't pile up in memory" {

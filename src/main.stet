@@ -56,6 +56,10 @@ fn Session.show(edit self) {
     if @rescue_folder is some(folder) { view.warning("If you leave, the drawing goes in {folder}") }
   }
 
+  if @file.is_out_of_date {
+    view.warning("Something else has changed the file. Open it again to see the change.")
+  }
+
   view.show(edit @app)
   if ui.every("save", save_interval) { @save() }
   ui.intercept_keys(event => @handle_saving_key(event))

@@ -268,8 +268,8 @@ test "just looking at a file that something else changes is no failure" {
 }
 
 test "a Ctrl-S that's pressed out of habit, before any warning, spares another's changes" {
-  keys = each(" \x13q", "\x13q", " \x13\x13q")
-  expect run_beside_another_writer(keys) == 1 and Fs.files["scarf.json"] == "theirs"
+  (keys, exit_code) = each((" \x13q", 1), ("\x13q", 0), (" \x13\x13q", 1))
+  expect run_beside_another_writer(keys) == exit_code and Fs.files["scarf.json"] == "theirs"
 }
 
 test "after the warning, Ctrl-S does write over them" {
@@ -278,11 +278,17 @@ test "after the warning, Ctrl-S does write over them" {
 }
 
 test "a Ctrl-S that fails isn't forgotten, though nothing was edited" {
+  run_as_written()
+  Fs.free_bytes = 10
+  expect run_slowly([each("\x13q", "\x13"), "q"]) == 1 and Stdout.out.contains(`"##..##..##.."`)
+}
+
+test "a Ctrl-S that's refused isn't forgotten, though the edit is undone" {
   Fs.free_bytes = 10
 
   // It's refused before the warning, and meets the full disk after it.
   Stdin.after(3500ms, "\x13q")
-  expect run_beside_another_writer(each("\x13q", "\x13")) == 1
+  expect run_beside_another_writer(each(" \x13uq", " \x13u")) == 1
     and Fs.files["scarf.json"] == "theirs"
   expect Stdout.out.contains(`"##..##..##.."`)
 }

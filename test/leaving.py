@@ -99,6 +99,21 @@ def quit_with_nowhere_for_a_copy():
     window.close()
 
 
+def quit_after_looking_at_a_pipe():
+    home, path = home_with_a_drawing()
+    os.mkfifo(f"{home}/pipe")
+    writer = subprocess.Popen(["cp", path, f"{home}/pipe"])
+    window = Window(home, f"{home}/pipe")
+    try:
+        writer.wait(20)
+        time.sleep(1.5)  # By now it has looked for changes to the file.
+        window.type(b"q", until=b"\x1b[?1049l")
+        assert window.program.wait(20) == 0
+    finally:
+        window.program.kill()
+        window.close()
+
+
 def close_many_at_once():
     home = new_home()
     windows = [Window(home, "missing/scarf.json") for _ in range(8)]
@@ -155,6 +170,7 @@ def signal_while_it_leaves(keys, second, can_save):
 close_after_another_writes()
 close_after_a_slip()
 quit_with_nowhere_for_a_copy()
+quit_after_looking_at_a_pipe()
 close_many_at_once()
 close_while_it_is_busy()
 for keys in [b"q", b"\x03"]:
