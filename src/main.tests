@@ -128,11 +128,13 @@ test "a drawing that can't be saved is printed at the end" {
 }
 
 // What the terminal shows after this long.
-fn screen_after(time: Duration) -> Text {
+fn screen_after(time: Duration) -> Text { frame_after(time).text() }
+
+fn frame_after(time: Duration) -> tui.Frame {
   _ = tasks.sleep(time)
   var pane = tui.Pane.new(80, 24, 0)
   _ = pane.push(Stdout.out)
-  pane.frame(0).text()
+  pane.frame(0)
 }
 
 test "the warning stays while the disk is full, and goes once the drawing is saved" {
@@ -559,12 +561,16 @@ test "an unedited window warns just while the file is another's, and never write
 
 // What a terminal with these variables shows of a draft, after the keys.
 fn screen_of(draft: Draft, keys: Str, vars: [(Text, Text)]) -> Text {
+  frame_of(draft, keys, vars).text()
+}
+
+fn frame_of(draft: Draft, keys: Str, vars: [(Text, Text)]) -> tui.Frame {
   run_as_written()
   Env.vars = Map.of_pairs(vars)
   io.save("scarf.json", draft_file.encode(draft))
   Stdin.after(100ms, keys)
   Stdin.after(300ms, "q")
-  tasks.all(() => main(), () => screen_after(200ms)).1
+  tasks.all(() => main(), () => frame_after(200ms)).1
 }
 
 fn cloth_on_terminal(draft: Draft, vars: [(Text, Text)]) -> List<Text> {
@@ -578,6 +584,12 @@ test "a striped weft leaves no marks in the cloth without color, and still shows
   plain = cloth_on_terminal(twill, [("TERM", "xterm-256color"), ("NO_COLOR", "1")])
   for row, line in plain { expect line.starts_with(["▀█▄ ▀█▄ ", "▄ ▀█▄ ▀█"][row % 2]) }
   expect cloth_on_terminal(twill, [("TERM", "xterm-256color")])[0].starts_with("▀█▄▀▀█▄▀")
+}
+
+test "a twill of two yarns isn't one flat color on a terminal of 256 colors, or of 16" {
+  (term, keys) = each(("xterm-256color", "c\t7r"), ("xterm", "c4r"), ("xterm", "c3r\t9r"))
+  cloth = frame_of(Draft.starter(), keys + "\x1bw", [("TERM", term)]).runs()[1]
+  expect cloth[0].text.starts_with("▀") and cloth[0].style.color != cloth[0].style.background
 }
 
 table Colorless | variable: Str | value: Str {
