@@ -1,19 +1,5 @@
 import ./samples { Blanket, Sketch }
-import ./screen { type_into }
-
-// The colors that a terminal would show down one column of the frame, two to a row.
-fn colors_down(frame: Frame, column: Size) -> List<tui.Color> {
-  frame.runs().flat_map(runs => {
-    spots = runs.flat_map(run => run.text.char_list().map(char => (char, run.style)))
-    (block, style) = spots.get(column) else (' ', Style {})
-    if style.background is :usual { return List<tui.Color>() }  // Only cloth has a background.
-    halves: List<tui.Color> = [
-      if block is '█' | '▀' { style.color } else { style.background },
-      if block is '█' | '▄' { style.color } else { style.background },
-    ]
-    halves
-  })
-}
+import ./screen { colors_down, type_into }
 
 test "every crossing shows the yarn on top" (sketch: Sketch, warp: [Dye; 12], weft: [Dye; 12]) {
   grid = sketch.grid()

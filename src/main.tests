@@ -6,7 +6,7 @@ import unix { FakeTerminal, SignalKind }
 import extra/tui
 import ./draft { Draft }
 import ./samples { Design, drawn, sampler }
-import ./screen { type_into }
+import ./screen { Outcome, colors_down, type_into }
 
 with Env = FakeEnv { vars: Map(), arguments: ["scarf.json"] },
   Fs, Disk, FileInfo, FileControl = FakeDisk.new(),
@@ -590,6 +590,34 @@ test "a twill of two yarns isn't one flat color on a terminal of 256 colors, or 
   (term, keys) = each(("xterm-256color", "c\t7r"), ("xterm", "c4r"), ("xterm", "c3r\t9r"))
   cloth = frame_of(Draft.starter(), keys + "\x1bw", [("TERM", term)]).runs()[1]
   expect cloth[0].text.starts_with("▀") and cloth[0].style.color != cloth[0].style.background
+}
+
+table Colorful | variable: Str | value: Str {
+  sixteen      | "TERM"        | "xterm"
+  indexed      | "TERM"        | "xterm-256color"
+  millions     | "COLORTERM"   | "truecolor"
+}
+
+test "on any color terminal, each yarn has a color of its own in the palette, the bars and the cloth" (
+  design: Design,
+  colorful: Colorful,
+) {
+  draft = design.draft()
+  frame = frame_of(draft, "c", [("TERM", "xterm"), (colorful.variable, colorful.value)])
+  palette = frame.runs()[22].filter(run => run.text.starts_with("██")).map(run => run.style.color)
+  expect Set.of(palette).size == 10
+
+  chart = Outcome { app: App.new(draft), frame }.chart()
+  (warp, weft) =
+    (draft.warp.map(dye => palette[Int(dye)]), draft.weft.map(dye => palette[Int(dye)]))
+  expect chart.ends.map(end => chart.end_color(end)) == warp
+  expect chart.picks.map(pick => chart.pick_color(pick)) == weft
+
+  cloth = List.filled_by(80, column => colors_down(frame, column)).filter(end => not end.is_empty())
+  for cell in chart.cells() {
+    on_top = if draft.grid.is_over(cell.end, cell.pick) { warp[cell.end] } else { weft[cell.pick] }
+    expect cloth[cell.end][cell.pick] == on_top
+  }
 }
 
 table Colorless | variable: Str | value: Str {

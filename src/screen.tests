@@ -31,6 +31,20 @@ pub fn Outcome.cloth(self) -> List<List<tui.Run>> {
   @frame.runs()[1..9].map(runs => runs.filter(run => run.style.background is not :usual))
 }
 
+// The colors that a terminal would show down one column of the frame, two to a row.
+pub fn colors_down(frame: tui.Frame, column: Size) -> List<tui.Color> {
+  frame.runs().flat_map(runs => {
+    spots = runs.flat_map(run => run.text.char_list().map(char => (char, run.style)))
+    (block, style) = spots.get(column) else (' ', Style {})
+    if style.background is :usual { return List<tui.Color>() }  // Only cloth has a background.
+    halves: List<tui.Color> = [
+      if block is '█' | '▀' { style.color } else { style.background },
+      if block is '█' | '▄' { style.color } else { style.background },
+    ]
+    halves
+  })
+}
+
 pub data Spot { char: Char, style: Style }
 
 const blank = Spot { char: ' ', style: Style {} }
