@@ -29,6 +29,7 @@ None.
 13. After any session I can get back the drawing that I opened, so long as a copy can be written. A copy
     never writes over any file.
 14. No words are cut off at 80 by 24.
+15. Two different yarns never share a color on a terminal of 16 colors or more.
 
 ## Other rules
 - A pedal moves the shafts that it's tied to, and two pedals move every shaft that's tied to either. Shafts
@@ -70,6 +71,9 @@ None.
   of the drawing, and is cut off where it would meet itself. Repeats spread both ways from the cursor,
   with a warning if they don't come out even.
 - The rosepath stamp is a whole repeat of 8 by 8, threaded and pedaled 1 2 3 4 1 4 3 2.
+- A yarn has the same color in the palette, the chart's color bars and the cloth. With 256 colors or 16, it's
+  as near its name as rule 15 allows. With 16, natural is white, gold is bright yellow, walnut is dark
+  yellow, rose is bright magenta, sky is bright cyan and charcoal is dark gray.
 - Without color, the cloth preview has ink just where an end is on top, whatever the yarns' colors.
 - If the repeat is larger than the cloth preview, the preview keeps the cursor in its middle. The
   cursor also moves while the cloth fills the screen.

@@ -1,4 +1,5 @@
 // The state of the editor, and what the weaver can do to it. This knows nothing of keys or screens.
+import colors { ColorSupport }
 import ./draft { Count, Draft, Limits, Study }
 import ./dye { Dye }
 import ./grid { Axis, Cell, Grid }
@@ -25,7 +26,7 @@ pub type App {
   pub readonly cursor: Cell = Cell { end: 0, pick: 0 },
   pub mode: Mode = :painting,
   pub is_showing_help: Bool = false,
-  pub has_color: Bool = true,  // whether she can see the yarns' colors
+  pub color_support: ColorSupport = :true_color,  // which colors she can see the yarns in
   pub stamp: Stamp,
   motifs: List<Motif>,  // the presets, and then the blocks that she has picked up
   chosen_motif: Size = 0,

@@ -1,5 +1,6 @@
 // Draws a draft as weavers lay it out: the drawing, with its threading below, its pedaling to the
 // right, and the tie-up in the corner between those two.
+import colors { ColorSupport }
 import extra/tui { Frame, Style }
 import ./app { App }
 import ./draft { Draft, Study }
@@ -86,7 +87,7 @@ pub fn draw(edit frame: Frame, app: App) {
   study = app.study.value
   layout = Layout.new(study, app.cursor, frame.columns, frame.rows)
   draw_rulers(edit frame, layout)
-  draw_dyes(edit frame, study.draft, layout)
+  draw_dyes(edit frame, study.draft, app.color_support, layout)
   draw_crossings(edit frame, app, layout)
   draw_threading(edit frame, study, layout)
   draw_pedaling(edit frame, study, layout)
@@ -132,13 +133,15 @@ fn draw_rulers(edit frame: Frame, layout: Layout) {
   }
 }
 
-fn draw_dyes(edit frame: Frame, draft: Draft, layout: Layout) {
+fn draw_dyes(edit frame: Frame, draft: Draft, support: ColorSupport, layout: Layout) {
   for end in layout.ends.first..layout.ends.stop {
-    frame.put(layout.column_of(end), 1, "▀▀", Style { color: draft.warp[end].color })
+    color = draft.warp[end].color(support)
+    frame.put(layout.column_of(end), 1, "▀▀", Style { color })
   }
 
   for pick in layout.picks.first..layout.picks.stop {
-    frame.put(layout.margin - 1, layout.row_of(pick), "▌", Style { color: draft.weft[pick].color })
+    color = draft.weft[pick].color(support)
+    frame.put(layout.margin - 1, layout.row_of(pick), "▌", Style { color })
   }
 }
 

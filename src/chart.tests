@@ -22,8 +22,8 @@ test "a loom that's set up from the screen weaves the drawing" (design: Design) 
       == [some(draft.grid.is_over(cell.end, cell.pick))]
   }
 
-  expect chart.ends.map(end => chart.end_color(end)) == draft.warp.map(dye => dye.color)
-  expect chart.picks.map(pick => chart.pick_color(pick)) == draft.weft.map(dye => dye.color)
+  expect chart.ends.map(end => chart.end_color(end)) == draft.warp.map(dye => dye.true_color)
+  expect chart.picks.map(pick => chart.pick_color(pick)) == draft.weft.map(dye => dye.true_color)
 }
 
 fn expect_true_chart(grid: Grid, keys: Str, terminal: Terminal) {

@@ -1,4 +1,5 @@
 // Previews the woven cloth: the repeat over and over, in the colors of its yarns.
+import colors { ColorSupport }
 import extra/tui { Frame, Style }
 import ./draft { Draft }
 import ./dye { Dye }
@@ -25,9 +26,10 @@ pub fn draw(
   edit frame: Frame,
   draft: Draft,
   cursor: Cell,
-  has_color: Bool,
+  support: ColorSupport,
   is_over: fn(Cell) -> Bool,
 ) {
+  has_color = support is not :plain | :no_color
   left = first_thread(cursor.end, draft.grid.ends(), frame.columns)
   top = first_thread(cursor.pick, draft.grid.picks, 2 * frame.rows)
   for row in 0..frame.rows {
@@ -45,7 +47,8 @@ pub fn draw(
         ("▀", upper, lower)
       }
 
-      frame.put(column, row, block, Style { color: ink.dye.color, background: paper.dye.color })
+      style = Style { color: ink.dye.color(support), background: paper.dye.color(support) }
+      frame.put(column, row, block, style)
     }
   }
 }

@@ -10,14 +10,15 @@ test "every crossing shows the yarn on top" (sketch: Sketch, warp: [Dye; 12], we
     edit frame,
     draft,
     Cell { end: sketch.ends - 1, pick: sketch.picks - 1 },
-    has_color: true,
+    support: :true_color,
     is_over: cell => grid.is_over(cell.end, cell.pick),
   )
 
   for column in 0..frame.columns {
     for down, color in colors_down(frame, column) {
       (end, pick) = (column % grid.ends(), down % grid.picks)
-      expect color == if grid.is_over(end, pick) { warp[end].color } else { weft[pick].color }
+      expect color
+        == if grid.is_over(end, pick) { warp[end].true_color } else { weft[pick].true_color }
     }
   }
 }
@@ -57,7 +58,7 @@ fn is_cloth_from(shown: [List<tui.Color>], draft: Draft, left: Int, top: Int) ->
       end = (left + across).floor_mod(draft.grid.ends())
       pick = (top + down).floor_mod(draft.grid.picks)
       on_top = if draft.grid.is_over(end, pick) { draft.warp[end] } else { draft.weft[pick] }
-      if color != on_top.color { return false }
+      if color != on_top.true_color { return false }
     }
   }
 

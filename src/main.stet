@@ -85,7 +85,7 @@ fn run_on_screen(edit session: Session) -> ui.Ending {
   // Alt isn't used, so Esc and a quick second key are two keys.
   options = ui.Options { uses_alt: false, uses_mouse: false }
   (ending, received) = terminal.full_screen(time_to_stop, screen => with ScreenIo = screen.io() {
-    session.app.has_color = ScreenIo.palette() is not :plain | :no_color
+    session.app.color_support = ScreenIo.palette()
     ui.run(edit session, options, (edit current, edit provider) => with ui.View = edit provider {
       current.show()
     })

@@ -159,7 +159,7 @@ fn palette(app: App, axis: Axis) {
   var runs = List<Run>()
   for dye in Dye.all {
     runs.push(Run { text: "{dye.key}", style: Style { bold: true } })
-    runs.push(Run { text: "██  ", style: Style { color: dye.color } })
+    runs.push(Run { text: "██  ", style: Style { color: dye.color(app.color_support) } })
   }
 
   runs.push(Run { text: "{axis.thread_name} {at + 1} is {app.draft().dye_of(axis, at).name}" })
@@ -231,7 +231,7 @@ fn cloth_preview(app: App) {
       edit frame,
       app.draft(),
       app.cursor,
-      app.has_color,
+      app.color_support,
       cell => app.would_be_over(cell),
     )
   )

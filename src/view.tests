@@ -195,7 +195,7 @@ test "w fills the screen with cloth" { expect after(diagonal(2), "w").shows("▀
 test "the cloth shows a stripe that's dyed at the far side of a wide drawing" {
   twill = Grid.new(120, 4, (end, pick) => (end - pick).floor_mod(4) < 2)
   cloth = after(twill, "hhc4" + each("", "\x1bw")).cloth()
-  expect cloth.any(row => row.any(run => run.style.color == Dye.gold.color))
+  expect cloth.any(row => row.any(run => run.style.color == Dye.gold.true_color))
 }
 
 test "i shows the instructions, until Esc" {
