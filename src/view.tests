@@ -264,6 +264,38 @@ test "a suggestion says what it would do to the shafts, the pedals and the float
     .shows("make end 1 and 1 more on its shaft like end 5.")
 }
 
+const satin = "#....... ...#.... ......#. .#...... ....#... .......# ..#..... .....#.."
+const waffle = "#....... .#.....# #.#...#. ##.#.#.# ###.#.## ##.#.#.# #.#...#. .#.....#"
+
+// What the suggestion on the screen says would never be woven in, if anything.
+fn loose_threads(outcome: Outcome) -> Text? {
+  line = try outcome.frame.text().lines().first_where(words => words.contains("never be woven"))
+  line.trim().trim_prefix("Would never be woven in: ")
+}
+
+test "a merge that would leave a pick of a satin loose says so, and can still be taken" {
+  preview = after(drawn(satin), "+++]]m")
+  expect preview.shows("make end 1 like end 2") and preview.shows("floats 16 → 16")
+  expect loose_threads(preview) == "1 pick."
+  expect after(drawn(satin), "+++]]m\r").shows("Pick 1 is never woven in")
+}
+
+fn suggestion(rows: Str, title: Str) -> Outcome {
+  previews = List.filled_by(12, tabs => after(drawn(rows), "m" + "\t".repeat(tabs)))
+  previews.first_where(preview => preview.shows(title)) else panic("that merge isn't suggested")
+}
+
+test "each merge of a waffle has its own count of loose threads" {
+  expect loose_threads(suggestion(waffle, "make end 5 like end 3")) is none
+  expect loose_threads(suggestion(waffle, "make end 1 like end 3")) == "1 pick."
+  expect loose_threads(suggestion(waffle, "end 2 and 1 more on its shaft like end 4")) == "2 picks."
+}
+
+test "a thread that's already loose isn't blamed on a merge" {
+  expect loose_threads(suggestion("#.. .#.", "make end 1 like end 3")) == "1 end, 1 pick."
+  expect loose_threads(suggestion("#.. .#.", "make end 3 like end 1")) is none
+}
+
 test "a change that's off the screen is counted, and n goes to it" {
   grid = Grid.new(2, 100, (end, pick) => end == 0 and pick is 1 | 90)
   expect after(grid, "m").shows("2 ▌[-") and after(grid, "m").shows("1 more change is out of sight")
