@@ -1,6 +1,7 @@
 import random
 import ./draft { Draft, Limits }
 import ./grid { Grid }
+import ./merge
 import ./samples {
   Blanket, Design, Few, Side, Sketch, diagonal, drawn, sampler, slipped_twill, tangle,
   with_two_feet,
@@ -294,6 +295,36 @@ test "each merge of a waffle has its own count of loose threads" {
 test "a thread that's already loose isn't blamed on a merge" {
   expect loose_threads(suggestion("#.. .#.", "make end 1 like end 3")) == "1 end, 1 pick."
   expect loose_threads(suggestion("#.. .#.", "make end 3 like end 1")) is none
+}
+
+fn never_woven_in(grid: Grid) -> List<Text> {
+  walk.warnings(grid, 1).map(found => found.words).filter(words => words.contains("never"))
+}
+
+// Goes through the suggestions, and holds each one's warning to what Enter would do.
+fn expect_loose_threads_counted(grid: Grid) {
+  for tabs, _ in merge.suggest(grid) {
+    keys = "m" + "\t".repeat(tabs)
+    surprises = never_woven_in(after(grid, keys + "\r", (12, 6)).app.grid())
+      .filter(words => not never_woven_in(grid).has(words))
+    ends = surprises.count(words => words.starts_with("End"))
+    picks = surprises.size - ends
+    expect loose_threads(after(grid, keys, (80, 8))) == match (ends, picks) {
+      (0, 0) => none
+      (_, 0) => some("{ends.with_noun("end", "ends")}.")
+      (0, _) => some("{picks.with_noun("pick", "picks")}.")
+      else => some("{ends.with_noun("end", "ends")}, {picks.with_noun("pick", "picks")}.")
+    }
+  }
+}
+
+test "in every drawing of 3 by 2, a suggestion counts just the threads that it leaves loose" {
+  bits = each(0..64)
+  expect_loose_threads_counted(Grid.new(3, 2, (end, pick) => (bits >> (3 * pick + end)) % 2 == 1))
+}
+
+test "in any drawing, a suggestion counts just the threads that it leaves loose" (sketch: Sketch) {
+  expect_loose_threads_counted(sketch.grid())
 }
 
 test "a change that's off the screen is counted, and n goes to it" {
