@@ -67,6 +67,8 @@ None.
 - A merge makes all of the ends on one shaft like those of another, and changes no color or limit.
   Each shaft is offered its nearest, with all ties. Suggestions keep coming until the shafts fit the
   loom.
+- A suggestion counts the threads that are woven in now and would never be after it, as in "Would never be
+  woven in: 2 ends, 3 picks." With none, it says nothing of this. It keeps its place, and can still be taken.
 - A mirrored stamp doesn't double the thread that it turns on. A single stamp carries on over the edge
   of the drawing, and is cut off where it would meet itself. Repeats spread both ways from the cursor,
   with a warning if they don't come out even.

@@ -163,7 +163,9 @@ test "each cell that Enter changes is marked, or is counted as out of sight" (
 
 test "a count of hidden changes that runs into thousands still fits" {
   grid = Grid.new(2, 1100, (end, _) => end == 0)
-  expect after(grid, "m").shows("1,084 more changes are out of sight. Press n.")
+  preview = after(grid, "m")
+  expect preview.shows("1,085 more changes are out of sight. Press n.")
+  expect preview.shows("Would never be woven in: 1,100 picks.")
 }
 
 test "the ends that would change are yellow, and those that they'd match are cyan" {

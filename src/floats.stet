@@ -142,6 +142,11 @@ pub fn LongFloats.along(self, axis: Axis) -> [List<Float>] {
   }
 }
 
+// Whether this end or pick is never woven in.
+pub fn LongFloats.is_loose(self, axis: Axis, thread: Size) -> Bool {
+  @along(axis)[thread] is [float] and float.is_endless
+}
+
 // The cell where each float begins.
 pub fn LongFloats.starts(self) -> List<Cell> {
   var cells = List<Cell>()

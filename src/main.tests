@@ -510,6 +510,21 @@ test "once she edits an out-of-date drawing, the warning is that it isn't saved"
   expect exit_code == 1 and is_in_file(lowered_twill(), "scarf.json")
 }
 
+test "every warning that a merge can have fits the screen at once" {
+  start_with(type_into(Draft.new(drawn("#.. .#.")), "df[[[[[").app.draft())
+  (_, screen) = tasks.all(
+    () => run_slowly(["m", "q"]),
+    () => {
+      _ = tasks.sleep(500ms)
+      io.save("scarf.json", "theirs")
+      screen_after(1s)
+    },
+  )
+  expect screen.contains(out_of_date) and screen.contains("Would never be woven in: 1 end, 1 pick.")
+  expect screen.contains("Pedals lower the shafts.") and screen.contains("even with two feet.")
+  expect not screen.contains("…")
+}
+
 type Meddling = replaces | puts_back | removes | leaves_alone
 
 fn meddle(meddling: Meddling, opened: List<u8>?) {

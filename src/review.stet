@@ -1,6 +1,6 @@
 // The suggested merges for a draft, and what would come of the one that the weaver is looking at.
 import ./draft { Draft, Study }
-import ./grid { Cell }
+import ./grid { Axis, Cell }
 import ./merge { Merge }
 
 pub type Review {
@@ -44,3 +44,15 @@ pub fn Review.step(self, draft: Draft, by: Int) -> Review {
 }
 
 pub fn Review.current(self) -> Merge { @merges[@at] }
+
+// How many of the ends or picks that are woven in now would never be after the merge.
+pub fn Review.loosened(self, before: Study, axis: Axis) -> Size {
+  var count = 0
+  for thread in 0..before.draft.grid.threads(axis) {
+    if @outcome.floats.is_loose(axis, thread) and not before.floats.is_loose(axis, thread) {
+      count += 1
+    }
+  }
+
+  count
+}

@@ -114,6 +114,7 @@ fn merging(edit app: App, review: Review) {
   workbench(app)
   ui.text(merge_title(app.study.value, review), style: Style { bold: true })
   ui.text(merge_effects(app.study.value, review))
+  warn_of_loose_threads(app.study.value, review)
   movement_keys(edit app)
   if ui.is_pressed(:enter, help: "merge") { app.accept_merge(review) }
   if ui.is_pressed(:tab, help: "next suggestion") { app.look_at(review.step(app.draft(), 1)) }
@@ -136,6 +137,18 @@ fn merge_effects(before: Study, review: Review) -> Text {
     + " Shafts {before.setup.shafts} → {after.setup.shafts},"
     + " pedals {before.setup.pedals()} → {after.setup.pedals()},"
     + " floats {before.floats.count()} → {after.floats.count()}."
+}
+
+fn warn_of_loose_threads(before: Study, review: Review) {
+  var counts = List<Text>()
+  for axis in Axis.all {
+    count = review.loosened(before, axis)
+    if count > 0 {
+      counts.push(count.with_noun(axis.thread_name, "{axis.thread_name}s"))
+    }
+  }
+
+  if not counts.is_empty() { warning("Would never be woven in: {counts.join(", ")}.") }
 }
 
 fn dyeing(edit app: App, axis: Axis) {

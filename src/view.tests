@@ -278,7 +278,7 @@ test "a merge that would leave a pick of a satin loose says so, and can still be
   preview = after(drawn(satin), "+++]]m")
   expect preview.shows("make end 1 like end 2") and preview.shows("floats 16 → 16")
   expect loose_threads(preview) == "1 pick."
-  expect after(drawn(satin), "+++]]m\r").shows("Pick 1 is never woven in")
+  expect after(drawn(satin), "+++]]m\rkkk").shows("Pick 1 is never woven in")
 }
 
 fn suggestion(rows: Str, title: Str) -> Outcome {
