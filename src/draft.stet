@@ -123,6 +123,7 @@ pub type Study {
   claim @setup == @draft.plan().setup and @failure == @draft.plan().failure
   claim @setup.threading.size == @draft.grid.ends() and @setup.pedaling.size == @draft.grid.picks
   claim @floats == LongFloats.new(@draft.grid, @draft.limits.longest_float)
+  claim @floats.knows_loose_threads(@draft.grid)
 
   // **Her own loom weaves her drawing,** whichever way its pedals move the shafts.
   claim @setup.shed == @draft.limits.shed and @setup.weaves(@draft.grid)

@@ -122,6 +122,8 @@ fn DraftFile.holds_something_else(self) -> Bool {
 }
 
 fn DraftFile.write(edit self, draft: Draft, overwrites: Bool) {
+  claim before io.update(_, _, _, _) { DraftFile.keep_earlier called }
+
   @keep_earlier()
 
   contents = Frozen.of(contents_of(draft))
@@ -161,6 +163,10 @@ pub fn earlier_folder() -> Path? {
 // Copies the file as it was opened, if it has been edited and has no copy yet. A failure is only
 // recorded, since it mustn't stop a save.
 pub fn DraftFile.keep_earlier(edit self) {
+  // **Nothing is written over,** and once there's a copy, no other is made.
+  claim never uses files except [io.make_folders, io.save_new]
+  claim if old @earlier_copy is :kept(_) { io.save_new never called }
+
   if not @is_edited or @earlier_copy is :kept(_) { return }
   opened = @opened else return
   @earlier_copy = if @earlier_folder is some(folder) {

@@ -49,6 +49,16 @@ spec fn is_float(thread: [Bool], start: Int, length: Int) -> Bool {
 
 spec fn is_woven_in(thread: [Bool]) -> Bool { thread.has(true) and thread.has(false) }
 
+// Whether this end or pick is on top at one crossing of the drawing, and underneath at another.
+pub spec fn weaves_in(grid: Grid, axis: Axis, thread: Int) -> Bool {
+  if axis is :warp {
+    grid.columns.get(thread) is some(column) and is_woven_in(column.value)
+  } else {
+    (any column in grid.columns { column.value.get(thread) == some(true) })
+      and (any column in grid.columns { column.value.get(thread) == some(false) })
+  }
+}
+
 // What's flagged is a whole float, and is too long.
 spec fn has_no_false_alarm(thread: [Bool], allowed: Int, flagged: [Float]) -> Bool {
   every float in flagged {
@@ -125,6 +135,8 @@ pub fn LongFloats.new(grid: Grid, allowed: Size) -> LongFloats {
     is_rightly_flagged(row.value, allowed, result.by_pick[pick])
   }
 
+  claim result.knows_loose_threads(grid)
+
   LongFloats {
     by_end: grid.columns.map(column => long_floats(column.value, allowed)),
     by_pick: grid.rows().map(row => long_floats(row.value, allowed)),
@@ -145,6 +157,13 @@ pub fn LongFloats.along(self, axis: Axis) -> [List<Float>] {
 // Whether this end or pick is never woven in.
 pub fn LongFloats.is_loose(self, axis: Axis, thread: Size) -> Bool {
   @along(axis)[thread] is [float] and float.is_endless
+}
+
+pub spec fn LongFloats.knows_loose_threads(self, grid: Grid) -> Bool {
+  @by_end.size == grid.ends()
+    and @by_pick.size == grid.picks
+    and (every end in 0..grid.ends() { @is_loose(:warp, end) != weaves_in(grid, :warp, end) })
+    and (every pick in 0..grid.picks { @is_loose(:weft, pick) != weaves_in(grid, :weft, pick) })
 }
 
 // The cell where each float begins.

@@ -1,6 +1,7 @@
 // The suggested merges for a draft, and what would come of the one that the weaver is looking at.
 import ./draft { Draft, Study }
-import ./grid { Axis, Cell }
+import ./floats { weaves_in }
+import ./grid { Axis, Cell, Grid }
 import ./merge { Merge }
 
 pub type Review {
@@ -47,12 +48,23 @@ pub fn Review.current(self) -> Merge { @merges[@at] }
 
 // How many of the ends or picks that are woven in now would never be after the merge.
 pub fn Review.loosened(self, before: Study, axis: Axis) -> Size {
+  // **No thread comes loose uncounted,** and none is counted that was loose already.
+  claim result == @loosened_among(before.draft.grid, axis, before.draft.grid.threads(axis))
+
   var count = 0
   for thread in 0..before.draft.grid.threads(axis) {
+    invariant count == @loosened_among(before.draft.grid, axis, thread)
+
     if @outcome.floats.is_loose(axis, thread) and not before.floats.is_loose(axis, thread) {
       count += 1
     }
   }
 
   count
+}
+
+spec fn Review.loosened_among(self, before: Grid, axis: Axis, threads: Int) -> Int {
+  range_list(0, threads).count(thread => {
+    weaves_in(before, axis, thread) and not weaves_in(@outcome.draft.grid, axis, thread)
+  })
 }
