@@ -5,7 +5,9 @@ is a row. A *float* is a stretch where a thread passes others without being wove
 set of shafts that a pick's pedals move: up for a *rising shed*, and down for a *sinking shed*.
 
 ## Open questions
-None.
+- If another program replaces a file that I'm only looking at, should the drawing that I opened be kept?
+  Rule 13 says "any session", but looking makes no copy, and leaving such a window writes nothing. For now
+  it's kept only if I edit. Another `loom` window keeps its own copy before it changes the file.
 
 ## Rules that must always hold
 1. If I thread, tie and pedal the loom as printed or as charted, with one foot or two, and with pedals

@@ -21,7 +21,7 @@ A new file starts as a twill on four shafts. `?` lists all of the keys.
    large drawing, `b` goes to the next such end, and `B` to the next such pick. The instructions list
    them all.
 3. `m` suggests a merge, and marks each cell that it would change. Tab shows the next suggestion, and
-   Enter takes it.
+   Enter takes it. It warns you if a merge would leave threads never woven in.
 4. `c 2 2 3 r` stripes the warp in indigo and madder. Esc goes back.
 5. `i` shows the instructions, and `q` quits.
 
@@ -108,11 +108,15 @@ Proved, for every drawing:
 - There's a merge to suggest whenever there are two shafts or more. It frees one shaft, by making that
   shaft's ends like the end that it names. Taking it changes exactly the cells that it lists, and no
   other end, color or limit.
+- A merge's counts of loose ends and picks are of just those that are woven in now and wouldn't be after it.
+- The ten yarns are given ten different colors, among 16, among 256 and in 24-bit color.
 - Pressing a stamp gives the cells that were worked out for its preview, and changes no color or limit.
 - Until you quit, every edit can be undone, and undo brings back exactly what you had. Redo brings back
   what was undone, until you make a new edit.
 - A rescue only makes folders and new files, so it writes over nothing. The file that it names is one
   that it saved.
+- Keeping an earlier copy only makes folders and new files too, and makes no second once one has been kept.
+  When it's kept, and what it holds, is only tested.
 
 The proofs stop at those results. They don't cover the keys, the screen, the printed sheet or what's in
 the files.
@@ -142,6 +146,11 @@ Only tested:
   doesn't fail has the drawing in the file, and that another's file is written over only by a Ctrl-S
   that answers the warning. A change that another program makes in the instant before a save lands
   isn't noticed.
+- That the drawing as you opened it is kept before the first change is saved. Tests leave by each key and
+  signal, fail each of the disk's calls, cut the power, and save from several windows at once.
+- That a window with no edits warns just while its file is another's, in every mode, and leaves it alone.
+- That the screen gives a merge's counts of loose threads, and that the terminal is sent the same color for
+  a yarn in the palette, the color bars and the cloth. How the 16 colors look is up to your terminal.
 - That a drawing is rescued when it has to be, and what the rescue file holds. Tests leave by each key
   and signal, and rescue several drawings at once on a failing disk. A script closes real terminals:
   eight at once, and one while the program is busy. It also sends signals during the last save.
