@@ -4,11 +4,6 @@ A lengthwise thread is an *end*, and is a column of the drawing. A crosswise thr
 is a row. A *float* is a stretch where a thread passes others without being woven in. A *lift* is the
 set of shafts that a pick's pedals move: up for a *rising shed*, and down for a *sinking shed*.
 
-## Open questions
-- If another program replaces a file that I'm only looking at, should the drawing that I opened be kept?
-  Rule 13 says "any session", but looking makes no copy, and leaving such a window writes nothing. For now
-  it's kept only if I edit. Another `loom` window keeps its own copy before it changes the file.
-
 ## Rules that must always hold
 1. If I thread, tie and pedal the loom as printed or as charted, with one foot or two, and with pedals
    that raise or lower, I get exactly the cloth that I drew.
@@ -22,14 +17,14 @@ set of shafts that a pick's pedals move: up for a *rising shed*, and down for a 
    isn't my drawing is never written over unasked.
 7. However I leave, my edited drawing is in my file or in a rescue file, so long as either can be
    written.
-8. A rescue never writes over any file, even if two windows close at once.
+8. A rescue or an earlier copy never writes over any file, even if two windows make one at once.
 9. The instructions name, and `b` and `B` visit, just the threads that have a `!`.
 10. I'm never told that no tie-up fits when one does.
 11. The same drawing and loom always get the same setup, on screen and printed, whatever edits led
     there and however busy the computer is.
 12. `d` never changes my drawing or its threading, and pressing it twice brings back the same instructions.
-13. After any session I can get back the drawing that I opened, so long as a copy can be written. A copy
-    never writes over any file.
+13. After any session in which I've changed a drawing, I can get it back as I opened it, so long as a
+    copy can be written.
 14. No words are cut off at 80 by 24.
 15. Two different yarns never share a color on a terminal of 16 colors or more.
 
