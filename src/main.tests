@@ -84,6 +84,20 @@ test "just looking makes no file" {
   expect main() == 0 and Fs.files.is_empty()
 }
 
+test "q closes the list of keys and leaves the stamp in hand, and a second q quits" {
+  run_as_written()
+  (exit_code, screen) = tasks.all(
+    () => run_slowly(["s?q", "q"]),
+    () => {
+      shown = screen_after(1s)
+      expect Terminal.mode is not :normal
+      shown
+    },
+  )
+  expect screen.contains("Mirror: no") and not screen.contains("Keys (Esc closes this)")
+  expect exit_code == 0 and Fs.files.is_empty()
+}
+
 test "Esc and a quick second key are two keys" {
   run_as_written()
   Stdin.after(100ms, "s\x1b q")
@@ -464,6 +478,18 @@ test "a copy that couldn't be made at first is made on leaving" {
   expect is_in_file(Draft.starter(), "home/loom-earlier/1-scarf.json")
 }
 
+test "an edit that's refused is rescued, what she opened is kept, and she's told in that order" {
+  start_with(Draft.starter())
+  expect run_beside_another_writer(" q") == 1 and is_file_theirs()
+  expect rescued("1-scarf.json").grid.lines()[0] == flipped
+  expect is_in_file(Draft.starter(), "home/loom-earlier/1-scarf.json")
+  expect Log.lines == [
+    "loom: can't save the drawing (something else has changed the file), "
+      + "so it's in home/loom-rescued/1-scarf.json",
+    says_kept("1-scarf.json"),
+  ]
+}
+
 test "however she leaves, she can get back the drawing, colors and limits that she opened" (
   design: Design,
   leaving: Leaving,
@@ -508,6 +534,27 @@ test "once she edits an out-of-date drawing, the warning is that it isn't saved"
   expect before.contains(out_of_date) and not after.contains(out_of_date)
   expect after.contains("Not saved (Ctrl-S to overwrite): something else has changed the file")
   expect exit_code == 1 and is_in_file(lowered_twill(), "scarf.json")
+}
+
+test "a file that Ctrl-S lays out afresh can be put back, and is then copied byte for byte" {
+  by_hand = `{"drawing":["#.",".#"],"warp":["gold","gold"],"weft":["moss","moss"],"limits":{}}`
+  start_with(Draft.starter())
+  io.save("scarf.json", by_hand)
+  (exit_code, _) = tasks.all(
+    () => run_slowly(["\x13", "lh", " q"]),
+    () => {
+      _ = tasks.sleep(500ms)
+      for limit in ["shafts", "pedals", "longest_float", "feet", "shed"] {
+        expect io.read("scarf.json").contains("\n    \"{limit}\": ")
+      }
+
+      expect io.list_names("home").is_empty()
+      io.save("scarf.json", by_hand)
+      expect not screen_after(2s).contains("changed the file") and io.read("scarf.json") == by_hand
+    },
+  )
+  expect exit_code == 0 and DraftFile.open_existing("scarf.json").draft.grid == drawn(".. .#")
+  expect io.read("home/loom-earlier/1-scarf.json") == by_hand
 }
 
 test "every warning that a merge can have fits the screen at once" {
@@ -588,6 +635,10 @@ fn frame_of(draft: Draft, keys: Str, vars: [(Text, Text)]) -> tui.Frame {
   tasks.all(() => main(), () => frame_after(200ms)).1
 }
 
+fn palette_in(frame: tui.Frame) -> List<tui.Color> {
+  frame.runs()[22].filter(run => run.text.starts_with("██")).map(run => run.style.color)
+}
+
 fn cloth_on_terminal(draft: Draft, vars: [(Text, Text)]) -> List<Text> {
   screen_of(draft, "w", vars).lines()[1..23].map(line => line.pad_end(80))
 }
@@ -607,6 +658,17 @@ test "a twill of two yarns isn't one flat color on a terminal of 256 colors, or 
   expect cloth[0].text.starts_with("▀") and cloth[0].style.color != cloth[0].style.background
 }
 
+test "the palette has the colors that were chosen for 256, and for 16" {
+  expect palette_in(frame_of(Draft.starter(), "c", [("TERM", "xterm-256color")]))
+    == [230, 25, 124, 178, 65, 110, 90, 211, 94, 236].map(number => tui.Color.numbered(u8(number)))
+
+  // Numbers 0 to 7 are read back by their names.
+  named: List<tui.Color> = [:black, :red, :green, :yellow, :blue, :magenta, :cyan, :white]
+  sixteen = named + List.filled_by(8, at => tui.Color.numbered(u8(8 + at)))
+  expect palette_in(frame_of(Draft.starter(), "c", [("TERM", "xterm")]))
+    == [7, 4, 1, 11, 2, 14, 5, 13, 3, 8].map(number => sixteen[number])
+}
+
 table Colorful | variable: Str | value: Str {
   sixteen      | "TERM"        | "xterm"
   indexed      | "TERM"        | "xterm-256color"
@@ -619,7 +681,7 @@ test "on any color terminal, each yarn has a color of its own in the palette, th
 ) {
   draft = design.draft()
   frame = frame_of(draft, "c", [("TERM", "xterm"), (colorful.variable, colorful.value)])
-  palette = frame.runs()[22].filter(run => run.text.starts_with("██")).map(run => run.style.color)
+  palette = palette_in(frame)
   expect Set.of(palette).size == 10
 
   chart = Outcome { app: App.new(draft), frame }.chart()

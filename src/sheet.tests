@@ -240,6 +240,19 @@ test "the sheet says when no tie-up fits" {
   ]
 }
 
+test "the warnings come in order: shafts, pedals, and then that no tie-up fits" {
+  page = sheet_for_two_feet(diagonal(5), 3, :sinking)
+  expect page[..6] == [
+    "One repeat is 5 ends × 5 picks, on 5 shafts and 5 pedals.",
+    "Too many shafts: the loom has 4.",
+    "Ends without a shaft: 5",
+    "Too many pedals: the loom has 3.",
+    "Picks without a pedal: 4, 5",
+    "No tie-up fits, even with two feet.",
+  ]
+  expect section_of(page, "TIE-UP")[0] == "Pedal 1 lowers shafts 2, 3, 4, 5"
+}
+
 test "weaving by the sheet with two feet gives the drawing" (blanket: Blanket) {
   grid = blanket.grid_by_two_feet()
   expect weave(sheet_for_two_feet(grid, blanket.pedals)) == grid

@@ -107,6 +107,18 @@ test "a key that changes nothing isn't a step to undo" {
   expect after(drawn(".#"), " Lu").app.grid() == drawn(".#")
 }
 
+test "r with no thread before the cursor changes nothing, and isn't a step to undo" {
+  repeated = type_into(Draft.starter(), " cr")
+  expect repeated.app.draft() == type_into(Draft.starter(), " ").app.draft()
+  expect repeated.shows("Shafts: 5 of 4!")
+  expect type_into(Draft.starter(), " cru").shows("Shafts: 4 of 4 ")
+}
+
+test "a limit that can go no lower isn't a step to undo" {
+  expect type_into(Draft.starter(), "<<<<<<").shows("Floats over 1: 144!")
+  expect type_into(Draft.starter(), "<<<<<<u").shows("Floats over 2: 0")
+}
+
 test "whatever keys are pressed, it can all be undone" (sketch: Sketch, choices: List<u8>) {
   first = Draft.new(sketch.grid())
   var app = App.new(first), session = ui.Session.new((40, 12))
@@ -214,6 +226,14 @@ test "a merge is previewed, and made only by Enter" {
   expect after(grid, "m\t\x1b[Z").shows("make end 5 like end 1.")
   expect after(grid, "m\x1b").app.grid() == grid
   expect after(grid, "m\r").app.grid() == drawn("#.#.#. .#.#.# #.#.#. .#.#.#")
+}
+
+test "with one shaft, m isn't offered and does nothing" {
+  grid = drawn("## ..")
+  expect after(diagonal(2), "").shows("m merge") and not after(grid, "").shows("m merge")
+  expect after(grid, "m").frame.runs() == after(grid, "").frame.runs()
+  expect instructions(after(grid, ""))[0]
+    == "One repeat is 2 ends × 2 picks, on 1 shaft and 2 pedals."
 }
 
 test "suggestions keep coming until the drawing fits the loom" {
