@@ -1,43 +1,16 @@
-// Keeps a draft in a file, as JSON that can be read and edited by hand.
+// Keeps a draft in a file.
 import io
-import json { Json }
 import settings
-import ./draft { Draft, Limits }
-import ./dye { Dye }
-import ./grid { Grid }
-
-data Saved { drawing: List<Text>, warp: List<Dye>, weft: List<Dye>, limits: Limits }
-Saved is Json { is_saved = true }
+import ./draft { Draft }
+import ./draft_json { contents_of, decode }
 
 pub table Problem   | message: LogLine {
-  bad_drawing       | "its drawing has to be rows of # and ., all of one length"
-  bad_colors        | "it needs one color for each end and each pick"
   changed_elsewhere | "something else has changed the file"
 }
 
 pub Problem is Shown {
   fn text(self) -> LogLine { @message }
 }
-
-pub fn encode(draft: Draft) -> Text {
-  saved = Saved {
-    drawing: draft.grid.lines(),
-    warp: draft.warp,
-    weft: draft.weft,
-    limits: draft.limits,
-  }
-
-  json.pretty(json.encode(saved))
-}
-
-// An unknown field is refused, because the next save would drop it.
-fn decode(contents: [u8]) -> Draft {
-  saved = json.decode_strict<Saved>(contents)
-  grid = Grid.parse(saved.drawing) else fail Problem.bad_drawing
-  Draft.from_parts(grid, saved.warp, saved.weft, saved.limits) else fail Problem.bad_colors
-}
-
-fn contents_of(draft: Draft) -> List<u8> { concat([encode(draft), "\n"]) }
 
 // How long a write waits for another window that's writing the same file.
 const wait_for_turn = 2s

@@ -12,6 +12,7 @@ import extra/tui
 import ./app { App }
 import ./draft { Study }
 import ./draft_file { DraftFile, EarlierCopy }
+import ./draft_json
 import ./sheet
 import ./view
 
@@ -139,7 +140,7 @@ fn run_and_save(edit session: Session) -> u8 {
       return io.report(1, "loom: can't save the drawing ({e}), so it's in {rescued}")
     }
 
-    Console.print(draft_file.encode(session.app.draft()))
+    Console.print(draft_json.encode(session.app.draft()))
     return io.report(1, "loom: can't save the drawing, so it's printed above: {e}")
   }
 

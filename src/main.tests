@@ -52,7 +52,7 @@ test "each edit is in the file within a second, and so is its undoing" {
 test "f is saved, and --print then gives the setup that was on the screen" {
   run_as_written()
   draft = Draft.new(drawn(sampler))
-  io.save("scarf.json", draft_file.encode(draft))
+  io.save("scarf.json", draft_json.encode(draft))
   Stdin.after(100ms, "fuUq")
   expect main() == 0
 
@@ -421,7 +421,7 @@ fn start_with(draft: Draft) {
   run_as_written()
   set_home()
   io.make_folders("home")
-  io.save("scarf.json", draft_file.encode(draft))
+  io.save("scarf.json", draft_json.encode(draft))
 }
 
 // Runs main, and leaves time for a save after each run of keys.
@@ -629,7 +629,7 @@ fn screen_of(draft: Draft, keys: Str, vars: [(Text, Text)]) -> Text {
 fn frame_of(draft: Draft, keys: Str, vars: [(Text, Text)]) -> tui.Frame {
   run_as_written()
   Env.vars = Map.of_pairs(vars)
-  io.save("scarf.json", draft_file.encode(draft))
+  io.save("scarf.json", draft_json.encode(draft))
   Stdin.after(100ms, keys)
   Stdin.after(300ms, "q")
   tasks.all(() => main(), () => frame_after(200ms)).1
@@ -740,6 +740,6 @@ test "--print prints the instructions, and needs a file but no terminal" {
   Env.arguments = ["--print", "scarf.json"]
   expect main() == 1 and Stdout.out.is_empty()
 
-  io.save("scarf.json", draft_file.encode(Draft.starter()))
+  io.save("scarf.json", draft_json.encode(Draft.starter()))
   expect main() == 0 and Stdout.out.contains("Pedal 4 raises shafts 1, 4\n")
 }
