@@ -1,6 +1,6 @@
 // Keeps a draft in a file.
 import io
-import settings
+import ./backups { Backups }
 import ./draft { Draft }
 import ./draft_json { contents_of, decode }
 
@@ -12,21 +12,20 @@ pub Problem is Shown {
   fn text(self) -> LogLine { @message }
 }
 
+// Reads a draft that isn't going to be edited.
+pub fn load(path: Path) -> Draft { decode(io.read(path)) }
+
 // How long a write waits for another window that's writing the same file.
 const wait_for_turn = 2s
 
 type Attempt = not_made | worked | failed
-
-// What has come of copying the file as it was opened.
-pub type EarlierCopy = not_needed | kept(Path) | not_kept(reason: Text)
 
 pub type DraftFile {
   path: Path,
   pub readonly draft: Frozen<Draft>,  // as it was last read or saved
   opened: Frozen<List<u8>>? = none,  // none for a new file
   is_edited: Bool = false,  // whether there has been a change to save, even if it's undone
-  earlier_folder: Path? = none,
-  pub readonly earlier_copy: EarlierCopy = :not_needed,
+  pub readonly backups: Backups,
 
   // A write can fail after it has replaced the file. So from then until one works, the file may not
   // hold `draft`, and either its old contents or the new ones count as ours.
@@ -41,18 +40,18 @@ pub type DraftFile {
 }
 
 // A missing file stands for the starter draft, and isn't made until that's changed.
-pub fn DraftFile.open(path: Path, earlier_folder: Path? = none) -> DraftFile {
-  var file = DraftFile.open_existing(path) catch io.Error { reason: :missing, .. } {
-    DraftFile { path, draft: Frozen.of(Draft.starter()), our_contents: [] }
+pub fn DraftFile.open(path: Path, backups: Backups) -> DraftFile {
+  opened = Frozen.of(io.read(path)) catch io.Error { reason: :missing, .. } {
+    return DraftFile { path, draft: Frozen.of(Draft.starter()), backups, our_contents: [] }
   }
 
-  file.earlier_folder = earlier_folder
-  file
-}
-
-pub fn DraftFile.open_existing(path: Path) -> DraftFile {
-  opened = Frozen.of(io.read(path))
-  DraftFile { path, draft: Frozen.of(decode(opened.value)), opened, our_contents: [opened] }
+  DraftFile {
+    path,
+    draft: Frozen.of(decode(opened.value)),
+    opened,
+    backups,
+    our_contents: [opened],
+  }
 }
 
 // Sees that the file holds the draft, or fails if that would write over someone else's changes. A
@@ -128,62 +127,7 @@ fn DraftFile.is_still_ours(self) -> Bool {
   @is_ours(io.read(@path)) catch _ { false }
 }
 
-// Where a drawing is kept as it was opened. There's no such place unless HOME is set.
-pub fn earlier_folder() -> Path? {
-  settings.path("HOME/loom-earlier") catch _ { none }
-}
-
-// Copies the file as it was opened, if it has been edited and has no copy yet. A failure is only
-// recorded, since it mustn't stop a save.
+// A new file needs no earlier copy, and nor does one that she has only looked at.
 pub fn DraftFile.keep_earlier(edit self) {
-  // **Nothing is written over,** and once there's a copy, no other is made.
-  claim never uses files except [io.make_folders, io.save_new]
-  claim if old @earlier_copy is :kept(_) { io.save_new never called }
-
-  if not @is_edited or @earlier_copy is :kept(_) { return }
-  opened = @opened else return
-  @earlier_copy = if @earlier_folder is some(folder) {
-    EarlierCopy.kept(@save_aside(opened.value, folder)) catch e { :not_kept("{e}") }
-  } else {
-    :not_kept("HOME isn't set")
-  }
-}
-
-// Where a drawing goes if its own file can't be saved. There's no such place unless HOME is set.
-pub fn rescue_folder() -> Path? {
-  settings.path("HOME/loom-rescued") catch _ { none }
-}
-
-// Saves the draft in a new file in `folder`, and returns that file's path.
-pub fn DraftFile.rescue(self, draft: Draft, folder: Path) -> Path {
-  // **Nothing is written over.** It only makes folders, and files whose names are free.
-  claim never uses files except [io.make_folders, io.save_new]
-  claim if succeeds { io.save_new(result) returned _ }
-
-  @save_aside(contents_of(draft), folder)
-}
-
-fn DraftFile.save_aside(self, contents: [u8], folder: Path) -> Path {
-  io.make_folders(folder)
-  name = @path.name() else return save_numbered(folder, spare_name, contents)
-  save_numbered(folder, "{name}", contents) catch io.Error { reason: :invalid, .. } {
-    save_numbered(folder, spare_name, contents)
-  }
-}
-
-// For a path that doesn't end in a name, or whose name is too long to take a number.
-const spare_name = "drawing.json"
-
-// Puts the lowest free number before the name. One that's busy is being taken by another window.
-fn save_numbered(folder: Path, name: Str, contents: [u8]) -> Path {
-  var number = 0
-  loop {
-    number += 1
-    path: Path = "{folder}/{number}-{name}"
-    io.save_new(path, contents, wait_for_turn) catch io.Error { reason: :exists | :busy, .. } {
-      continue
-    }
-
-    return path
-  }
+  if @is_edited and @opened is some(opened) { @backups.keep_earlier(opened.value) }
 }

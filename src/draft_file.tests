@@ -1,52 +1,67 @@
-import file_details
-import sim
 import system { FakeDisk }
 import tasks
 import ./draft_json { encode }
-import ./samples { Design, drawn }
+import ./samples { Design, Version, drawn, numbered }
 
 with Fs, Disk, FileInfo, FileControl = FakeDisk.new()
 
-test "every thread's color comes back from the file" (design: Design) {
-  var file = DraftFile.open("scarf.json")
-  file.overwrite(design.draft())
-  expect draft_on_disk() == design.draft()
+fn open_scarf(earlier_folder: Path? = none) -> DraftFile {
+  DraftFile.open("scarf.json", Backups.new("scarf.json", earlier_folder, none))
 }
+
+fn open_with_copies(version: Version) -> DraftFile {
+  io.save("scarf.json", encode(numbered(version)))
+  open_scarf(earlier_folder: "earlier")
+}
+
+fn earlier_draft(file: DraftFile) -> Draft? {
+  :kept(path) = file.backups.earlier_copy else return none
+  load(path)
+}
+
+fn draft_on_disk() -> Draft { load("scarf.json") }
 
 fn saves(take file: DraftFile, draft: Draft) -> Bool {
   file.save(draft) catch _ { return false }
   true
 }
 
+// A save makes fewer calls to the disk than this, which a test below checks.
+const calls_in_a_save = 40
+
+// Saves while one of the disk's calls fails. Some of those come after the file has been replaced.
+fn save_on_failing_disk(edit file: DraftFile, draft: Draft, calls_before_failure: Int) {
+  Fs.failing_calls = [calls_before_failure]
+  file.save(draft) catch _ {}
+  Fs.failing_calls = []
+}
+
+type Step = save(Version) | overwrite(Version) | another_writes | another_deletes
+
+test "every thread's color comes back from the file" (design: Design) {
+  var file = open_scarf()
+  file.overwrite(design.draft())
+  expect draft_on_disk() == design.draft()
+}
+
 test "of two windows that save at once, one wins and the other is told" {
-  file = DraftFile.open("scarf.json")
+  file = open_scarf()
   drafts = [Draft.new(drawn("#.")), Draft.new(drawn(".#"))]
   results = tasks.map(drafts, 2, draft => saves(file, draft))
   expect results[0] != results[1]
-  expect DraftFile.open("scarf.json").draft.value == drafts[if results[0] { 0 } else { 1 }]
-}
-
-fn draft_on_disk() -> Draft { DraftFile.open_existing("scarf.json").draft.value }
-
-// The starter, and three others. With so few, a generated session often comes back to one.
-type Version = Int where 0 <= it < 4
-
-fn numbered(version: Version) -> Draft {
-  if version == 0 { Draft.starter() } else { Draft.new(drawn("#".repeat(version) + ".")) }
+  expect open_scarf().draft.value == drafts[if results[0] { 0 } else { 1 }]
 }
 
 test "each save of a session reaches the file, even one that undoes the last" {
-  var file = DraftFile.open("scarf.json")
+  var file = open_scarf()
   for version in [1, 2, 1, 0] {
     file.save(numbered(version))
     expect draft_on_disk() == numbered(version)
   }
 }
 
-type Step = save(Version) | overwrite(Version) | another_writes | another_deletes
-
 test "a save is refused just while the file is someone else's" (steps: List<Step>) {
-  var file = DraftFile.open("scarf.json"), has_drawn = false, has_written = false
+  var file = open_scarf(), has_drawn = false, has_written = false
   var expected: List<u8>? = none, is_theirs = false, is_warned = false
   for step in steps.first_items(20) {
     match step {
@@ -96,7 +111,7 @@ test "a save is refused just while the file is someone else's" (steps: List<Step
 test "once she has drawn anything, a save that doesn't fail has her drawing in the file" (
   steps: List<Step>,
 ) {
-  var file = DraftFile.open("scarf.json"), draft = numbered(1)
+  var file = open_scarf(), draft = numbered(1)
   file.save(draft)
   for step in steps.first_items(20) {
     match step {
@@ -119,26 +134,16 @@ test "once she has drawn anything, a save that doesn't fail has her drawing in t
   }
 }
 
-// A save makes fewer calls to the disk than this, which the next test checks.
-const calls_in_a_save = 40
-
 test "the tests of a failing disk reach the end of a save" {
-  var file = DraftFile.open("scarf.json")
+  var file = open_scarf()
   file.save(numbered(1))
   Fs.failing_calls = [calls_in_a_save - 1]
   file.save(numbered(2))
   expect not Fs.failing_calls.is_empty()
 }
 
-// Saves while one of the disk's calls fails. Some of those come after the file has been replaced.
-fn save_on_failing_disk(edit file: DraftFile, draft: Draft, calls_before_failure: Int) {
-  Fs.failing_calls = [calls_before_failure]
-  file.save(draft) catch _ {}
-  Fs.failing_calls = []
-}
-
 test "after a save fails, the next one works, even if it undoes the edit" {
-  var file = DraftFile.open("scarf.json")
+  var file = open_scarf()
   file.save(numbered(1))
   save_on_failing_disk(edit file, numbered(2), each(0..calls_in_a_save))
 
@@ -150,7 +155,7 @@ test "after a save fails, the next one works, even if it undoes the edit" {
 }
 
 test "a failed save is no excuse to write over someone else's file" {
-  var file = DraftFile.open("scarf.json")
+  var file = open_scarf()
   save_on_failing_disk(edit file, numbered(1), each(0..calls_in_a_save))
   io.save("scarf.json", "theirs")
   expect file.save(numbered(2)) fails Problem.changed_elsewhere
@@ -158,7 +163,7 @@ test "a failed save is no excuse to write over someone else's file" {
 }
 
 test "a failed save that replaced the file is still ours after another that didn't" {
-  var file = DraftFile.open("scarf.json")
+  var file = open_scarf()
   file.save(numbered(1))
   save_on_failing_disk(edit file, numbered(2), each(0..calls_in_a_save))
   Fs.free_bytes = 0
@@ -170,7 +175,7 @@ test "a failed save that replaced the file is still ours after another that didn
 }
 
 test "a power cut leaves the old drawing or the new, and the new if the save had finished" {
-  var file = DraftFile.open("scarf.json")
+  var file = open_scarf()
   file.save(numbered(1))
   Disk.garbles_torn_writes = true
   Disk.power_loss_after = each(0..12)
@@ -179,19 +184,19 @@ test "a power cut leaves the old drawing or the new, and the new if the save had
   expect draft_on_disk() == numbered(2) or (not has_finished and draft_on_disk() == numbered(1))
 
   // Nothing that the cut left behind gets in the next run's way.
-  expect saves(DraftFile.open("scarf.json"), numbered(3)) and draft_on_disk() == numbered(3)
+  expect saves(open_scarf(), numbered(3)) and draft_on_disk() == numbered(3)
 }
 
 test "a file that can't be read isn't taken for a new one" {
   io.save("scarf.json", encode(numbered(1)))
   Fs.denied = ["scarf.json"]
-  expect DraftFile.open("scarf.json") fails io.Error { reason: :denied, .. }
+  expect open_scarf() fails io.Error { reason: :denied, .. }
 }
 
 test "a file that was written by hand is left as it is until the drawing changes" {
   by_hand = `{"drawing": ["#."], "warp": ["indigo", "indigo"], "weft": ["natural"], "limits": {}}`
   io.save("scarf.json", by_hand)
-  var file = DraftFile.open("scarf.json")
+  var file = open_scarf()
   file.save(numbered(1))
   expect io.read("scarf.json") == by_hand
 
@@ -201,7 +206,7 @@ test "a file that was written by hand is left as it is until the drawing changes
 
 test "a file that can't be read for a while is as out of date as it was" {
   io.save("scarf.json", encode(numbered(1)))
-  var file = DraftFile.open("scarf.json")
+  var file = open_scarf()
   is_theirs = each(false, true)
   if is_theirs { io.save("scarf.json", "theirs") }
   file.save(numbered(1))
@@ -211,82 +216,18 @@ test "a file that can't be read for a while is as out of date as it was" {
 }
 
 test "a folder in the file's place is a change too" {
-  var file = DraftFile.open("scarf.json")
+  var file = open_scarf()
   io.make_folders("scarf.json")
   file.save(numbered(0))
   expect file.is_out_of_date
 }
 
 test "saves that keep failing don't pile up in memory" {
-  var file = DraftFile.open("scarf.json")
+  var file = open_scarf()
   file.save(numbered(1))
   Fs.free_bytes = 0
   for version in [2, 3, 0] { expect file.save(numbered(version)) fails io.Error { .. } }
   expect file.our_contents.size == 2
-}
-
-fn rescue(path: Path, draft: Draft) -> Path { DraftFile.open(path).rescue(draft, "rescued") }
-
-test "a rescue file opens as the same draft" (design: Design) {
-  expect DraftFile.open_existing(rescue("work/scarf.json", design.draft())).draft.value
-    == design.draft()
-}
-
-test "a rescue takes the lowest free number, and changes no other file" (taken: [Bool; 11]) {
-  for at, is_taken in taken {
-    if is_taken {
-      Fs.files["rescued/{at + 1}-scarf.json"] = copy "theirs".bytes
-    }
-  }
-
-  var expected = copy Fs.files
-  path = "rescued/{(taken.find(false) else taken.size) + 1}-scarf.json"
-  expected[path] = contents_of(numbered(1))
-  expect rescue("work/scarf.json", numbered(1)).display() == path and Fs.files == expected
-}
-
-test "a folder or a broken link takes a number too" {
-  io.make_folders("rescued/1-scarf.json")
-  file_details.make_symlink("gone", "rescued/2-scarf.json")
-  expect rescue("scarf.json", numbered(1)).display() == "rescued/3-scarf.json"
-}
-
-test "a drawing is rescued even if its name won't do" {
-  expect rescue("missing/..", numbered(1)).display() == "rescued/1-drawing.json"
-  expect rescue("./{"a".repeat(254)}", numbered(1)).display() == "rescued/2-drawing.json"
-}
-
-test "windows that close at once each get a rescue file of their own" {
-  drafts = [numbered(1), numbered(2), numbered(3)]
-  paths = tasks.map(drafts, 3, draft => rescue("scarf.json", draft))
-  expect paths.map(path => DraftFile.open_existing(path).draft.value) == drafts
-  expect io.list_names("rescued") == ["1-scarf.json", "2-scarf.json", "3-scarf.json"]
-}
-
-test "whatever fails as windows close at once, each rescue that's reported outlasts a power cut" {
-  earlier = rescue("scarf.json", numbered(0))
-  drafts = [numbered(1), numbered(2), numbered(3)]
-  paths = simulate(() => tasks.map(drafts, 3, draft => some(rescue("scarf.json", draft)) catch _ {
-    none
-  }))
-
-  Disk.restart(Sim.below(9))
-  expect DraftFile.open_existing(earlier).draft.value == numbered(0)
-  for at, reported in paths {
-    if reported is some(path) {
-      expect DraftFile.open_existing(path).draft.value == drafts[at]
-    }
-  }
-}
-
-fn open_with_copies(version: Version) -> DraftFile {
-  io.save("scarf.json", encode(numbered(version)))
-  DraftFile.open("scarf.json", "earlier")
-}
-
-fn earlier_draft(file: DraftFile) -> Draft? {
-  :kept(path) = file.earlier_copy else return none
-  DraftFile.open_existing(path).draft.value
 }
 
 test "a session has one copy of what it opened, from its first change on" (steps: List<Step>) {

@@ -10,8 +10,9 @@ import terminal
 import extra/term_ui as ui
 import extra/tui
 import ./app { App }
+import ./backups { Backups, EarlierCopy }
 import ./draft { Study }
-import ./draft_file { DraftFile, EarlierCopy }
+import ./draft_file { DraftFile }
 import ./draft_json
 import ./sheet
 import ./view
@@ -30,7 +31,7 @@ const time_to_stop = 10m
 
 const save_interval = 1s
 
-type Session { app: App, file: DraftFile, rescue_folder: Path?, save_failure: Text? = none }
+type Session { app: App, file: DraftFile, save_failure: Text? = none }
 
 fn Session.save(edit self) {
   @save_failure = none
@@ -44,7 +45,7 @@ fn Session.overwrite(edit self) {
 
 // Returns the new file that has the drawing, if one could be made.
 fn Session.rescue(self) -> Path? {
-  @file.rescue(@app.draft(), try @rescue_folder) catch e {
+  @file.backups.rescue(draft_json.contents_of(@app.draft())) catch e {
     Log.line("loom: can't make a rescue file: {e}")
     none
   }
@@ -54,7 +55,9 @@ fn Session.show(edit self) {
   if @save_failure is some(reason) {
     offer = if @file.has_conflict { " (Ctrl-S to overwrite)" } else { "" }
     view.warning("Not saved{offer}: {reason}")
-    if @rescue_folder is some(folder) { view.warning("If you leave, the drawing goes in {folder}") }
+    if @file.backups.rescue_folder is some(folder) {
+      view.warning("If you leave, the drawing goes in {folder}")
+    }
   }
 
   if @file.is_out_of_date {
@@ -98,22 +101,18 @@ fn run_on_screen(edit session: Session) -> ui.Ending {
 }
 
 fn edit_draft(path: Path) -> u8 {
-  file = DraftFile.open(path, draft_file.earlier_folder()) catch e {
+  file = DraftFile.open(path, Backups.in_home_folder(path)) catch e {
     return io.report(1, "loom: can't open the file: {e}")
   }
 
-  var session = Session {
-    app: App.new(file.draft.value),
-    file,
-    rescue_folder: draft_file.rescue_folder(),
-  }
+  var session = Session { app: App.new(file.draft.value), file }
 
   // The screen still gets these. After it, a second Ctrl-C or a terminal that's closed just after q
   // mustn't cut the last save short.
   sockets.ignore_signals([:int, :term, :hup, :quit], () => {
     exit_code = run_and_save(edit session)
     session.file.keep_earlier()  // If that has failed so far, this is its last chance.
-    report_earlier(session.file.earlier_copy)
+    report_earlier(session.file.backups.earlier_copy)
     exit_code
   })
 }
@@ -148,11 +147,9 @@ fn run_and_save(edit session: Session) -> u8 {
 }
 
 fn print_sheet(path: Path) -> u8 {
-  file = DraftFile.open_existing(path) catch e {
-    return io.report(1, "loom: can't open the file: {e}")
-  }
+  draft = draft_file.load(path) catch e { return io.report(1, "loom: can't open the file: {e}") }
 
-  for line in sheet.lines(Study.new(file.draft.value)) { Console.print(line) }
+  for line in sheet.lines(Study.new(draft)) { Console.print(line) }
   0
 }
 

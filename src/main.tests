@@ -19,7 +19,7 @@ with Env = FakeEnv { vars: Map(), arguments: ["scarf.json"] },
 // The starter's first pick, once Space has flipped its first cell.
 const flipped = ".#..##..##.."
 
-fn first_saved_pick() -> Text { DraftFile.open_existing("scarf.json").draft.grid.lines()[0] }
+fn first_saved_pick() -> Text { draft_file.load("scarf.json").grid.lines()[0] }
 
 test "q saves and quits, and the next run carries on" {
   run_as_written()  // If the q were lost, the program would rightly keep running.
@@ -65,7 +65,7 @@ test "d is saved, so the file prints and opens with pedals that lower" {
   run_as_written()
   Stdin.after(100ms, "dq")
   expect main() == 0
-  saved = DraftFile.open_existing("scarf.json").draft.value
+  saved = draft_file.load("scarf.json")
   expect type_into(saved, "").shows("Pedals lower the shafts.")
 
   Env.arguments = ["--print", "scarf.json"]
@@ -212,9 +212,7 @@ test "a saved drawing that something else then replaces is printed on leaving" {
 
 fn set_home() { Env.vars["HOME"] = "home" }
 
-fn rescued(name: Str) -> Draft {
-  DraftFile.open_existing("home/loom-rescued/{name}").draft.value
-}
+fn rescued(name: Str) -> Draft { draft_file.load("home/loom-rescued/{name}") }
 
 test "closing the terminal rescues a drawing whose file was replaced" {
   set_home()
@@ -381,7 +379,7 @@ fn leave_after(time: Duration, leaving: Leaving) {
 }
 
 fn is_in_file(draft: Draft, path: Path) -> Bool {
-  (DraftFile.open_existing(path).draft.value == draft) catch _ { false }
+  (draft_file.load(path) == draft) catch _ { false }
 }
 
 test "however she leaves, her edited drawing is in her file or else in a rescue file" (
@@ -513,7 +511,7 @@ fn run_beside_a_second_window(keys: Str) -> (u8, (Text, Text)) {
     () => run_slowly(["i", "l", keys, "q"]),
     () => {
       _ = tasks.sleep(500ms)
-      var second = DraftFile.open("scarf.json")
+      var second = DraftFile.open("scarf.json", Backups.new("scarf.json", none, none))
       second.save(lowered_twill())
       (screen_after(2s), screen_after(2s))
     },
@@ -553,7 +551,7 @@ test "a file that Ctrl-S lays out afresh can be put back, and is then copied byt
       expect not screen_after(2s).contains("changed the file") and io.read("scarf.json") == by_hand
     },
   )
-  expect exit_code == 0 and DraftFile.open_existing("scarf.json").draft.grid == drawn(".. .#")
+  expect exit_code == 0 and draft_file.load("scarf.json").grid == drawn(".. .#")
   expect io.read("home/loom-earlier/1-scarf.json") == by_hand
 }
 

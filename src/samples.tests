@@ -59,6 +59,13 @@ pub fn all_pairs(ends: Size) -> Grid {
   Grid.new(ends, pairs.size, (end, pick) => pairs[pick].has(end))
 }
 
+// The starter, and three others. With so few, a generated session often comes back to one.
+pub type Version = Int where 0 <= it < 4
+
+pub fn numbered(version: Version) -> Draft {
+  if version == 0 { Draft.starter() } else { Draft.new(drawn("#".repeat(version) + ".")) }
+}
+
 pub type Side = Int where 1 <= it <= 12
 
 // A generated drawing. Its marks are used over and over, so that columns are often the same.
