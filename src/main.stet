@@ -11,8 +11,8 @@ import extra/term_ui as ui
 import extra/tui
 import ./app { App }
 import ./backups { Backups, EarlierCopy }
-import ./draft { Study }
-import ./draft_file { DraftFile }
+import ./draft { Draft, Study }
+import ./draft_file { DraftFile, Fate }
 import ./draft_json
 import ./sheet
 import ./view
@@ -31,53 +31,41 @@ const time_to_stop = 10m
 
 const save_interval = 1s
 
-type Session { app: App, file: DraftFile, save_failure: Text? = none }
-
-fn Session.save(edit self) {
-  @save_failure = none
-  @file.save(@app.draft()) catch e { @save_failure = "{e}" }
-}
-
-fn Session.overwrite(edit self) {
-  @save_failure = none
-  @file.overwrite(@app.draft()) catch e { @save_failure = "{e}" }
-}
-
-// Returns the new file that has the drawing, if one could be made.
-fn Session.rescue(self) -> Path? {
-  @file.backups.rescue(draft_json.contents_of(@app.draft())) catch e {
-    Log.line("loom: can't make a rescue file: {e}")
-    none
-  }
-}
+type Session { app: App, file: DraftFile }
 
 fn Session.show(edit self) {
-  if @save_failure is some(reason) {
-    offer = if @file.has_conflict { " (Ctrl-S to overwrite)" } else { "" }
-    view.warning("Not saved{offer}: {reason}")
-    if @file.backups.rescue_folder is some(folder) {
-      view.warning("If you leave, the drawing goes in {folder}")
+  warn_of_trouble(@file)
+  view.show(edit @app)
+  if ui.every("save", save_interval) { @file.catch_up(@app.draft()) }
+  ui.intercept_keys(event => @handle_saving_key(event))
+}
+
+fn warn_of_trouble(file: DraftFile) {
+  trouble = file.trouble else return
+  match trouble {
+    :out_of_date => {
+      view.warning("Something else has changed the file. Open it again to see the change.")
+    }
+    :not_saved(error, offers_overwrite) => {
+      offer = if offers_overwrite { " (Ctrl-S to overwrite)" } else { "" }
+      view.warning("Not saved{offer}: {error}")
+      if file.backups.rescue_folder is some(folder) {
+        view.warning("If you leave, the drawing goes in {folder}")
+      }
     }
   }
-
-  if @file.is_out_of_date {
-    view.warning("Something else has changed the file. Open it again to see the change.")
-  }
-
-  view.show(edit @app)
-  if ui.every("save", save_interval) { @save() }
-  ui.intercept_keys(event => @handle_saving_key(event))
 }
 
 // These work even in a dialog. Returns whether the key is used up.
 fn Session.handle_saving_key(edit self, event: tui.Event) -> Bool {
   match event {
     :key(:char('s'), :ctrl) => {
-      @overwrite()
+      @file.save_now(@app.draft())
       true
     }
     :key(:char('z'), :ctrl) => {
-      @save()  // The key goes on to suspend the program, and the autosave with it.
+      // The key goes on to suspend the program, and the autosave with it.
+      @file.catch_up(@app.draft())
       false
     }
     else => false
@@ -105,24 +93,11 @@ fn edit_draft(path: Path) -> u8 {
     return io.report(1, "loom: can't open the file: {e}")
   }
 
-  var session = Session { app: App.new(file.draft.value), file }
+  var session = Session { app: App.new(file.draft()), file }
 
   // The screen still gets these. After it, a second Ctrl-C or a terminal that's closed just after q
   // mustn't cut the last save short.
-  sockets.ignore_signals([:int, :term, :hup, :quit], () => {
-    exit_code = run_and_save(edit session)
-    session.file.keep_earlier()  // If that has failed so far, this is its last chance.
-    report_earlier(session.file.backups.earlier_copy)
-    exit_code
-  })
-}
-
-fn report_earlier(earlier: EarlierCopy) {
-  match earlier {
-    :not_needed => {}
-    :kept(path) => Log.line("loom: the drawing as you opened it is in {path}")
-    :not_kept(reason) => Log.line("loom: no earlier copy was kept: {system.unquoted_line(reason)}")
-  }
+  sockets.ignore_signals([:int, :term, :hup, :quit], () => run_and_save(edit session))
 }
 
 fn run_and_save(edit session: Session) -> u8 {
@@ -134,16 +109,30 @@ fn run_and_save(edit session: Session) -> u8 {
   }
 
   // The work is saved however the session ended.
-  session.file.save(session.app.draft()) catch e {
-    if session.rescue() is some(rescued) {
-      return io.report(1, "loom: can't save the drawing ({e}), so it's in {rescued}")
+  (fate, earlier) = session.file.close(session.app.draft())
+  report_fate(fate, session.app.draft())
+  report_earlier(earlier)
+  if fate is :safe { exit_code } else { 1 }
+}
+
+fn report_fate(fate: Fate, draft: Draft) {
+  match fate {
+    :safe => {}
+    :rescued(error, path) => Log.line("loom: can't save the drawing ({error}), so it's in {path}")
+    :stranded(error, rescue_error) => {
+      if rescue_error is some(e) { Log.line("loom: can't make a rescue file: {e}") }
+      Console.print(draft_json.encode(draft))
+      Log.line("loom: can't save the drawing, so it's printed above: {error}")
     }
-
-    Console.print(draft_json.encode(session.app.draft()))
-    return io.report(1, "loom: can't save the drawing, so it's printed above: {e}")
   }
+}
 
-  exit_code
+fn report_earlier(earlier: EarlierCopy) {
+  match earlier {
+    :not_needed => {}
+    :kept(path) => Log.line("loom: the drawing as you opened it is in {path}")
+    :not_kept(reason) => Log.line("loom: no earlier copy was kept: {system.unquoted_line(reason)}")
+  }
 }
 
 fn print_sheet(path: Path) -> u8 {

@@ -512,7 +512,7 @@ fn run_beside_a_second_window(keys: Str) -> (u8, (Text, Text)) {
     () => {
       _ = tasks.sleep(500ms)
       var second = DraftFile.open("scarf.json", Backups.new("scarf.json", none, none))
-      second.save(lowered_twill())
+      second.catch_up(lowered_twill())
       (screen_after(2s), screen_after(2s))
     },
   )

@@ -114,6 +114,21 @@ def quit_after_looking_at_a_pipe():
         window.close()
 
 
+def quit_after_a_pipe_takes_its_place():
+    home, path = home_with_a_drawing()
+    window = Window(home, path)
+    try:
+        window.type(b" \x13i", until=b"THREADING")  # By then, Ctrl-S has saved it.
+        os.mkfifo(f"{home}/pipe")
+        os.replace(f"{home}/pipe", path)
+        window.type(b"q", until=b"can't save the drawing")
+        assert window.program.wait(20) == 1
+        assert first_pick(f"{home}/loom-rescued/1-scarf.json") == ".."
+    finally:
+        window.program.kill()
+        window.close()
+
+
 def close_many_at_once():
     home = new_home()
     windows = [Window(home, "missing/scarf.json") for _ in range(8)]
@@ -171,6 +186,7 @@ close_after_another_writes()
 close_after_a_slip()
 quit_with_nowhere_for_a_copy()
 quit_after_looking_at_a_pipe()
+quit_after_a_pipe_takes_its_place()
 close_many_at_once()
 close_while_it_is_busy()
 for keys in [b"q", b"\x03"]:
