@@ -1,9 +1,9 @@
 // The state of the editor, and what the weaver can do to it. This knows nothing of keys or screens.
-import colors { ColorSupport }
-import ./draft { Count, Draft, Limits, Study }
+import ./draft { Count, Draft, Limit, Limits, Study }
 import ./dye { Dye }
 import ./grid { Axis, Cell, Grid }
 import ./review { Review }
+import ./sheet
 import ./stamp { Block, Preset, Stamp }
 
 // What the weaver is doing, which decides what the screen shows and what the keys mean.
@@ -25,8 +25,6 @@ pub type App {
   pub readonly study: Frozen<Study>,
   pub readonly cursor: Cell = Cell { end: 0, pick: 0 },
   pub mode: Mode = :painting,
-  pub is_showing_help: Bool = false,
-  pub color_support: ColorSupport = :true_color,  // which colors she can see the yarns in
   pub stamp: Stamp,
   motifs: List<Motif>,  // the presets, and then the blocks that she has picked up
   chosen_motif: Size = 0,
@@ -70,7 +68,7 @@ pub fn App.draft(self) -> read Draft { @study.draft }
 pub fn App.grid(self) -> read Grid { @study.draft.grid }
 
 // Every edit goes through here, so that it can be undone.
-pub fn App.change(edit self, apply: fn(edit Draft)) {
+fn App.change(edit self, apply: fn(edit Draft)) {
   var changed = copy @draft()
   apply(edit changed)
   if changed == @draft() { return }
@@ -201,6 +199,14 @@ pub fn App.repeat_dyes(edit self, axis: Axis) {
   @change((edit draft) => draft.repeat_dyes(axis, count))
 }
 
+pub fn App.adjust_limit(edit self, limit: Limit, step: Int) {
+  @change((edit draft) => draft.limits.adjust(limit, step))
+}
+
+pub fn App.switch_feet(edit self) {
+  @change((edit draft) => draft.limits.feet = draft.limits.feet.other())
+}
+
 pub fn App.switch_shed(edit self) {
   spec before = old @study.draft
   claim @draft().limits.shed != before.limits.shed
@@ -211,6 +217,8 @@ pub fn App.switch_shed(edit self) {
 
   @change((edit draft) => draft.limits.shed = draft.limits.shed.other())
 }
+
+pub fn App.read_sheet(edit self) { @mode = :reading(Frozen.of(sheet.lines(@study.value))) }
 
 // With one shaft there's nothing to merge, so this goes back to painting.
 pub fn App.suggest_merges(edit self) {

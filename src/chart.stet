@@ -83,11 +83,11 @@ fn Layout.pedal_column(self, pedal: Int) -> Int { @column_of(@ends.stop) + 1 + p
 
 fn Layout.shaft_row(self, shaft: Int) -> Int { @row_of(@picks.stop) + 1 + shaft }
 
-pub fn draw(edit frame: Frame, app: App) {
+pub fn draw(edit frame: Frame, app: App, support: ColorSupport) {
   study = app.study.value
   layout = Layout.new(study, app.cursor, frame.columns, frame.rows)
   draw_rulers(edit frame, layout)
-  draw_dyes(edit frame, study.draft, app.color_support, layout)
+  draw_dyes(edit frame, study.draft, support, layout)
   draw_crossings(edit frame, app, layout)
   draw_threading(edit frame, study, layout)
   draw_pedaling(edit frame, study, layout)

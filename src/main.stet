@@ -15,7 +15,8 @@ import ./draft { Draft, Study }
 import ./draft_file { DraftFile, Fate }
 import ./draft_json
 import ./sheet
-import ./view
+import ./view { View }
+import ./wording
 
 // Draws a weave, and works out how to set a loom up for it. The drawing is kept in FILE.
 data Options {
@@ -31,41 +32,30 @@ const time_to_stop = 10m
 
 const save_interval = 1s
 
-type Session { app: App, file: DraftFile }
+type Session { view: View, file: DraftFile }
+
+fn Session.draft(self) -> read Draft { @view.app.draft() }
 
 fn Session.show(edit self) {
-  warn_of_trouble(@file)
-  view.show(edit @app)
-  if ui.every("save", save_interval) { @file.catch_up(@app.draft()) }
-  ui.intercept_keys(event => @handle_saving_key(event))
-}
-
-fn warn_of_trouble(file: DraftFile) {
-  trouble = file.trouble else return
-  match trouble {
-    :out_of_date => {
-      view.warning("Something else has changed the file. Open it again to see the change.")
-    }
-    :not_saved(error, offers_overwrite) => {
-      offer = if offers_overwrite { " (Ctrl-S to overwrite)" } else { "" }
-      view.warning("Not saved{offer}: {error}")
-      if file.backups.rescue_folder is some(folder) {
-        view.warning("If you leave, the drawing goes in {folder}")
-      }
-    }
+  if @file.trouble is some(trouble) {
+    for text in wording.file_warnings(trouble, @file.backups.rescue_folder) { view.warning(text) }
   }
+
+  @view.show()
+  if ui.every("save", save_interval) { @file.catch_up(@draft()) }
+  ui.intercept_keys(event => @handle_saving_key(event))
 }
 
 // These work even in a dialog. Returns whether the key is used up.
 fn Session.handle_saving_key(edit self, event: tui.Event) -> Bool {
   match event {
     :key(:char('s'), :ctrl) => {
-      @file.save_now(@app.draft())
+      @file.save_now(@draft())
       true
     }
     :key(:char('z'), :ctrl) => {
       // The key goes on to suspend the program, and the autosave with it.
-      @file.catch_up(@app.draft())
+      @file.catch_up(@draft())
       false
     }
     else => false
@@ -77,7 +67,7 @@ fn run_on_screen(edit session: Session) -> ui.Ending {
   // Alt isn't used, so Esc and a quick second key are two keys.
   options = ui.Options { uses_alt: false, uses_mouse: false }
   (ending, received) = terminal.full_screen(time_to_stop, screen => with ScreenIo = screen.io() {
-    session.app.color_support = ScreenIo.palette()
+    session.view.color_support = ScreenIo.palette()
     ui.run(edit session, options, (edit current, edit provider) => with ui.View = edit provider {
       current.show()
     })
@@ -93,7 +83,7 @@ fn edit_draft(path: Path) -> u8 {
     return io.report(1, "loom: can't open the file: {e}")
   }
 
-  var session = Session { app: App.new(file.draft()), file }
+  var session = Session { view: View { app: App.new(file.draft()) }, file }
 
   // The screen still gets these. After it, a second Ctrl-C or a terminal that's closed just after q
   // mustn't cut the last save short.
@@ -109,8 +99,8 @@ fn run_and_save(edit session: Session) -> u8 {
   }
 
   // The work is saved however the session ended.
-  (fate, earlier) = session.file.close(session.app.draft())
-  report_fate(fate, session.app.draft())
+  (fate, earlier) = session.file.close(session.draft())
+  report_fate(fate, session.draft())
   report_earlier(earlier)
   if fate is :safe { exit_code } else { 1 }
 }

@@ -5,14 +5,14 @@ import extra/tui { Style }
 import ./app { App }
 import ./draft { Draft }
 import ./grid { Cell, Grid }
-import ./view
+import ./view { View }
 
 pub data Outcome { app: App, frame: tui.Frame }
 
 pub fn Outcome.shows(self, text: Str) -> Bool { @frame.text().contains(text) }
 
-pub fn render(edit session: ui.Session, edit app: App) -> tui.Frame {
-  session.render((edit provider) => with ui.View = edit provider { view.show(edit app) })
+pub fn render(edit session: ui.Session, edit view: View) -> tui.Frame {
+  session.render((edit provider) => with ui.View = edit provider { view.show() })
 }
 
 pub fn after(grid: Grid, keys: Str, size: (Int, Int) = (80, 24)) -> Outcome {
@@ -20,10 +20,10 @@ pub fn after(grid: Grid, keys: Str, size: (Int, Int) = (80, 24)) -> Outcome {
 }
 
 pub fn type_into(draft: Draft, keys: Str, size: (Int, Int) = (80, 24)) -> Outcome {
-  var app = App.new(draft), session = ui.Session.new(size)
+  var view = View { app: App.new(draft) }, session = ui.Session.new(size)
   session.send_keys(keys, uses_alt: false)
-  frame = render(edit session, edit app)
-  Outcome { app, frame }
+  frame = render(edit session, edit view)
+  Outcome { app: view.app, frame }
 }
 
 // The top of the cloth preview, which is all that has a background.

@@ -1,12 +1,13 @@
 import random
 import ./draft { Draft, Limits }
-import ./grid { Grid }
+import ./grid { Cell, Grid }
 import ./merge
 import ./samples {
   Blanket, Design, Few, Side, Sketch, diagonal, drawn, sampler, slipped_twill, tangle,
   with_two_feet,
 }
 import ./screen { Outcome, after, render, type_into }
+import ./sheet
 import ./walk
 
 test "Space flips the cell under the cursor, which wraps round the edges" {
@@ -65,15 +66,15 @@ test "a float along an end is struck through too" {
 test "every long float is counted, and n comes to each and says what it is" (design: Design) {
   draft = design.draft()
   floats = walk.warnings(draft.grid, design.longest_float)
-  var app = App.new(draft), session = ui.Session.new((100, 8)), unseen = copy floats
+  var view = View { app: App.new(draft) }, session = ui.Session.new((100, 8)), unseen = copy floats
   count =
     "Floats over {design.longest_float}: {floats.size}{if floats.is_empty() { "" } else { "!" }}"
-  expect render(edit session, edit app).text().lines()[0].trim().ends_with(count)
+  expect render(edit session, edit view).text().lines()[0].trim().ends_with(count)
 
   for _ in Set.of(floats.map(float => float.start)) {
     session.send_keys("n")
-    screen = render(edit session, edit app).text()
-    unseen.retain(float => float.start != app.cursor or not screen.contains("{float.words}."))
+    screen = render(edit session, edit view).text()
+    unseen.retain(float => float.start != view.app.cursor or not screen.contains("{float.words}."))
   }
 
   expect unseen == []
@@ -121,17 +122,17 @@ test "a limit that can go no lower isn't a step to undo" {
 
 test "whatever keys are pressed, it can all be undone" (sketch: Sketch, choices: List<u8>) {
   first = Draft.new(sketch.grid())
-  var app = App.new(first), session = ui.Session.new((40, 12))
-  _ = render(edit session, edit app)
+  var view = View { app: App.new(first) }, session = ui.Session.new((40, 12))
+  _ = render(edit session, edit view)
   for choice in choices {
     events = session.active_events()
     session.send_event(events[choice % events.size])
-    _ = render(edit session, edit app)
-    expect app.grid().has(app.cursor)
+    _ = render(edit session, edit view)
+    expect view.app.grid().has(view.app.cursor)
   }
 
-  for _ in choices { app.undo() }
-  expect app.draft() == first
+  for _ in choices { view.app.undo() }
+  expect view.app.draft() == first
 }
 
 test "u and U work with a stamp in hand, and while dyeing" {
@@ -156,40 +157,42 @@ test "whatever keys are pressed, u and U step through the drafts one at a time" 
   design: Design,
   seed: u32,
 ) {
-  var app = App.new(design.draft()), session = ui.Session.new((12, 6)), rng = random.new(seed)
+  var view = View { app: App.new(design.draft()) }
+  var session = ui.Session.new((12, 6))
+  var rng = random.new(seed)
   var drafts: List<Draft> = [design.draft()], at = 0
   for _ in 0..40 {
     if session.has_quit() { session = ui.Session.new((12, 6)) }  // It would ignore the other keys.
-    _ = render(edit session, edit app)
+    _ = render(edit session, edit view)
     events = session.active_events()
     event = events[rng.below(events.size)]
     session.send_event(event)
-    _ = render(edit session, edit app)
+    _ = render(edit session, edit view)
     if event is :key(:char('u'), _) {
       at = max(at - 1, 0)
     } else if event is :key(:char('U'), _) {
       at = min(at + 1, drafts.size - 1)
-    } else if app.draft() != drafts[at] {
+    } else if view.app.draft() != drafts[at] {
       at += 1
       drafts.truncate(at)
-      drafts.push(app.draft())
+      drafts.push(view.app.draft())
     }
 
-    expect app.draft() == drafts[at] and app.has_fresh_merge()
+    expect view.app.draft() == drafts[at] and view.app.has_fresh_merge()
   }
 
   for earlier in reverse drafts[..at] {
-    app.undo()
-    expect app.draft() == earlier
+    view.app.undo()
+    expect view.app.draft() == earlier
   }
 }
 
 test "no key leaves a merge on the screen that was for another drawing" {
-  var session = ui.Session.new((12, 6)), app = after(diagonal(6), "l m").app
-  _ = render(edit session, edit app)
+  var session = ui.Session.new((12, 6)), view = View { app: after(diagonal(6), "l m").app }
+  _ = render(edit session, edit view)
   session.send_event(each(session.active_events()))
-  _ = render(edit session, edit app)
-  expect app.has_fresh_merge()
+  _ = render(edit session, edit view)
+  expect view.app.has_fresh_merge()
 }
 
 test "a stripe is typed in and repeated" {
