@@ -7,6 +7,12 @@ import ./draft { Draft }
 import ./grid { Cell, Grid }
 import ./view { View }
 
+// The keys that lead from painting to each of the other modes.
+pub const mode_keys: List<Text> = ["v", "s", "m", "c", "w", "i"]
+
+// Those, and the one for the list of keys, which covers any mode.
+pub const screen_keys: List<Text> = mode_keys + ["?"]
+
 pub data Outcome { app: App, frame: tui.Frame }
 
 pub fn Outcome.shows(self, text: Str) -> Bool { @frame.text().contains(text) }
