@@ -5,6 +5,7 @@ import extra/tui { Style }
 import ./app { App }
 import ./draft { Draft }
 import ./grid { Cell, Grid }
+import ./sheet
 import ./view { View }
 
 // The keys that lead from painting to each of the other modes.
@@ -16,6 +17,8 @@ pub const screen_keys: List<Text> = mode_keys + ["?"]
 pub data Outcome { app: App, frame: tui.Frame }
 
 pub fn Outcome.shows(self, text: Str) -> Bool { @frame.text().contains(text) }
+
+pub fn instructions(outcome: Outcome) -> List<Text> { sheet.lines(outcome.app.study.value) }
 
 pub fn render(edit session: ui.Session, edit view: View) -> tui.Frame {
   session.render((edit provider) => with ui.View = edit provider { view.show() })
@@ -108,6 +111,13 @@ pub fn Chart.cells(self) -> List<Cell> {
 pub fn Chart.is_over(self, cell: Cell) -> Bool {
   spot = @at(@column(cell.end), @row(cell.pick))
   spot.char == '█' or spot.style.reverse
+}
+
+// The part of the drawing that's in sight.
+pub fn Chart.grid(self) -> Grid {
+  Grid.new(@ends.size, @picks.size, (across, down) => {
+    @is_over(Cell { end: @ends[across], pick: @picks[down] })
+  })
 }
 
 pub fn Chart.color(self, cell: Cell) -> tui.Color {
