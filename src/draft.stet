@@ -2,13 +2,14 @@
 import ./dye { Dye }
 import ./floats { LongFloats }
 import ./grid { Axis, Cell, Grid }
-import ./plan { Failure, Feet, Plan }
+import ./plan { TieUpFailure, Feet, Plan }
 import ./setup { Setup }
 import ./shed { Shed }
 
 pub type Count = Size where it >= 1
 
-// What her loom has, how many threads she lets a float pass, and how many feet she'll use at once.
+// Her loom's shafts and pedals, how many threads she lets a float pass, how many feet she'll use at
+// once, and whether the pedals raise the shafts or lower them.
 pub data Limits {
   shafts: Count = 4,
   pedals: Count = 6,
@@ -114,13 +115,14 @@ fn Draft.plan(self) -> Plan { Plan.new(@grid, @limits.pedals, @limits.feet, @lim
 pub type Study {
   pub readonly draft: Draft,
   pub readonly setup: Setup,
-  pub readonly failure: Failure?,  // why there's no tie-up for two feet, if one was needed
+  // why there's no tie-up for two feet, if one was needed
+  pub readonly tie_up_failure: TieUpFailure?,
   pub readonly floats: LongFloats,
   pub readonly surplus_shafts: Set<Size>,
   pub readonly surplus_pedals: Set<Size>,
 }
   // **Never stale.** The setup and the floats are this drawing's, under the weaver's own limits.
-  claim @setup == @draft.plan().setup and @failure == @draft.plan().failure
+  claim @setup == @draft.plan().setup and @tie_up_failure == @draft.plan().failure
   claim @setup.threading.size == @draft.grid.ends() and @setup.pedaling.size == @draft.grid.picks
   claim @floats == LongFloats.new(@draft.grid, @draft.limits.longest_float)
   claim @floats.knows_loose_threads(@draft.grid)
@@ -155,7 +157,7 @@ pub fn Study.new(draft: Draft) -> Study {
       setup.surplus(loom.low_pedals(), draft.limits.pedals)
     },
     setup: loom,
-    failure,
+    tie_up_failure: failure,
   }
 }
 

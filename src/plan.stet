@@ -3,8 +3,8 @@
 import bitset { BitSet }
 import ./budget { Budget }
 import ./full_search { Findings }
-import ./grid { Grid, Thread }
-import ./setup { Setup }
+import ./grid { Grid }
+import ./setup { PedalPair, Setup, Ties }
 import ./shed { Shed }
 import ./swap_search
 import ./tie_up { Lift, TieUp }
@@ -15,13 +15,13 @@ pub fn Feet.other(self) -> Feet {
   if self is :one { :two } else { :one }
 }
 
-pub table Failure | message: Str {
-  none_fits       | "No tie-up fits, even with two feet."
-  cut_short       | "No tie-up was found for two feet, but there may be one."
+pub table TieUpFailure | message: Str {
+  none_fits            | "No tie-up fits, even with two feet."
+  cut_short            | "No tie-up was found for two feet, but there may be one."
 }
 
 // There's a failure only if a search was made, and found nothing.
-pub data Plan { setup: Setup, failure: Failure? = none }
+pub data Plan { setup: Setup, failure: TieUpFailure? = none }
 
 // On up to this many shafts, the search always finishes.
 const few_shafts = 4
@@ -66,7 +66,7 @@ pub fn Plan.new(grid: Grid, pedals: Size, feet: Feet, shed: Shed) -> Plan uses n
   best = findings.best
     else return Plan { setup, failure: if findings.is_finished { :none_fits } else { :cut_short } }
 
-  retied = setup.retied(ties_under_each_foot(lifts, moving, best, setup.shafts))
+  retied = setup.retied(pedal_pairs(lifts, moving, best, setup.shafts))
   if retied.pedals() > pedals { panic("the search used more pedals than the loom has") }
   Plan { setup: retied }
 }
@@ -95,23 +95,21 @@ fn search(lifts: [Lift], pedals: Size, shafts: Size) -> Findings {
   Findings { best: tie_up.better(findings.best, swapped), is_finished: false }
 }
 
-// Two for each of the lifts, in dictionary order. `found` is for the lifts in `searched`.
-fn ties_under_each_foot(
-  lifts: [Lift],
-  searched: [Lift],
-  found: TieUp,
-  shafts: Size,
-) -> List<Thread> {
+// The pedals for each of the lifts, in dictionary order. `found` is for the lifts in `searched`.
+fn pedal_pairs(lifts: [Lift], searched: [Lift], found: TieUp, shafts: Size) -> List<PedalPair> {
   var pressed = Map<List<u64>, List<BitSet>>()
   pressed[BitSet.new().key()] = [BitSet.new(), BitSet.new()]
   for at, press in found.presses {
     pressed[searched[at].shafts.key()] = [found.pedals[press.low], found.pedals[press.high]]
   }
 
-  lifts.flat_map(lift => {
+  lifts.map(lift => {
     pair = pressed.get(lift.shafts.key()) else panic("a lift wasn't searched for")
-    pair
-      .sorted_by(pedal => pedal.list())
-      .map(pedal => { Frozen.of(List.filled_by(shafts, shaft => pedal.has(shaft))) })
+    sorted = pair.sorted_by(pedal => pedal.list())
+    PedalPair { first: ties_of(sorted[0], shafts), second: ties_of(sorted[1], shafts) }
   })
+}
+
+fn ties_of(pedal: BitSet, shafts: Size) -> Ties {
+  List.filled_by(shafts, shaft => pedal.has(shaft))
 }

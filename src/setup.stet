@@ -4,12 +4,15 @@ import ./grid { Grid, Thread }
 import ./press { Press }
 import ./shed { Shed }
 
+// Whether one pedal is tied to each of the shafts.
+pub type Ties = List<Bool>
+
 pub data Setup {
   shed: Shed,
   shafts: Size,
-  threading: List<Size>,     // the shaft of each end
-  tie_up: List<List<Bool>>,  // for each pedal, whether it's tied to each shaft
-  pedaling: List<Press>,     // the pedals of each pick
+  threading: List<Size>,  // the shaft of each end
+  tie_up: List<Ties>,     // the shafts of each pedal
+  pedaling: List<Press>,  // the pedals of each pick
 }
 
 pub fn Setup.pedals(self) -> Size { @tie_up.size }
@@ -61,17 +64,9 @@ pub spec fn Setup.is_for_one_foot(self) -> Bool {
 // The setup for one foot.
 pub fn Setup.new(grid: Grid, shed: Shed) -> Setup {
   claim result.shed == shed
-  claim result.threading.size == grid.ends() and result.pedaling.size == grid.picks
-  claim every ties in result.tie_up { ties.size == result.shafts }
-  claim every shaft in result.threading { shaft < result.shafts }
-  claim every press in result.pedaling { press.high < result.pedals() and not press.takes_two() }
 
-  // **Exact.** An end is up for a pick just where the drawing has it on top.
-  claim every end in 0..grid.ends() {
-    every pick in 0..grid.picks {
-      result.is_up(result.threading[end], result.pedaling[pick]) == grid.is_over(end, pick)
-    }
-  }
+  // **Exact,** with one pedal for each combination of shafts, and none that's idle.
+  claim result.weaves(grid) and result.is_for_one_foot() and result.wastes_no_pedal()
 
   // **One shaft for each distinct column.**
   claim every a in 0..grid.ends() {
@@ -80,14 +75,8 @@ pub fn Setup.new(grid: Grid, shed: Shed) -> Setup {
     }
   }
 
-  // **Nothing idle.** Every shaft has an end, and every pedal has a pick.
+  // **No shaft is idle.**
   claim every shaft in 0..result.shafts { result.threading.has(shaft) }
-  claim every pedal in 0..result.pedals() { result.low_pedals().has(pedal) }
-
-  // **One pedal for each combination of shafts.**
-  claim every a in 0..result.pedals() {
-    every b in 0..a { result.tie_up[a] != result.tie_up[b] }
-  }
 
   ends = group(grid.columns)
   picks = group(grid.rows())
@@ -100,16 +89,20 @@ pub fn Setup.new(grid: Grid, shed: Shed) -> Setup {
   }
 }
 
-// Turns a setup for one foot into one for two. For each of the old pedals in turn, `ties` has the
-// two pedals that take its place, which are the same if one is enough.
-pub fn Setup.retied(self, ties: [Thread]) -> Setup {
+// Two pedals that are pressed together. They're the same if one is enough.
+pub data PedalPair { first: Ties, second: Ties }
+
+// Turns a setup for one foot into one for two, in which a pair takes the place of each old pedal.
+// The new pedals are numbered in the order that they first appear in `pairs`.
+pub fn Setup.retied(self, pairs: [PedalPair]) -> Setup {
   proved require @is_in_range() and @is_for_one_foot() and @wastes_no_pedal()
 
   // The searches aren't proved, so this is where their answer is checked.
-  require ties.size == 2 * @pedals() and every tied in ties { tied.value.size == @shafts }
+  require pairs.size == @pedals()
+  require every pair in pairs { pair.first.size == @shafts and pair.second.size == @shafts }
   require every pedal, lift in @tie_up {
     every shaft, moves in lift {
-      moves == (ties[2 * pedal].value[shaft] or ties[2 * pedal + 1].value[shaft])
+      moves == (pairs[pedal].first[shaft] or pairs[pedal].second[shaft])
     }
   }
 
@@ -120,28 +113,25 @@ pub fn Setup.retied(self, ties: [Thread]) -> Setup {
 
   claim result.wastes_no_pedal()
 
-  pedals = group(ties)
-  pedaling = @pedaling.map(press => {
-    Press.of(pedals.group_of[2 * press.low], pedals.group_of[2 * press.low + 1])
-  })
+  var pedals = Set<Ties>()
+  for at, pair in pairs {
+    invariant every ties: Ties {
+      pedals.has(ties) == any earlier in 0..at {
+        pairs[earlier].first == ties or pairs[earlier].second == ties
+      }
+    }
 
-  // A new pedal is pressed for the picks of the first old pedal that it stands in for.
-  prove every pedal in 0..pedals.leaders.size {
-    any press in pedaling { press.low == pedal or press.high == pedal }
-  } by {
-    spec replaced = pedals.leaders[pedal] / 2
-    prove any press in @pedaling { press.low == replaced }
-    spec pick = @pedaling.find_where(press => press.low == replaced) else 0
-    prove pedaling[pick].low == pedal or pedaling[pick].high == pedal
+    pedals.add(pair.first)
+    pedals.add(pair.second)
   }
 
-  Setup {
-    shed: @shed,
-    shafts: @shafts,
-    threading: @threading,
-    tie_up: pedals.leaders.map(at => ties[at].value),
-    pedaling,
-  }
+  presses =
+    pairs.map(pair => Press.of(number_of(pair.first, pedals), number_of(pair.second, pedals)))
+  Setup { ..self, tie_up: pedals.into_list(), pedaling: @pedaling.map(press => presses[press.low]) }
+}
+
+fn number_of(pedal: Ties, pedals: Set<Ties>) -> Size {
+  pedals.position(pedal) else panic("a pedal wasn't numbered")
 }
 
 // The shafts, or the pedals, that are left over once the loom's own have gone to those with the

@@ -47,7 +47,7 @@ fn overview(study: Study) -> List<Text> {
     page.extend(thread_list("Picks without a pedal", study.blamed_threads(:weft)))
   }
 
-  if study.failure is some(failure) { page.push(failure.message) }
+  if study.tie_up_failure is some(failure) { page.push(failure.message) }
   if setup.picks_on_two() > 0 {
     page.push("{setup.picks_on_two().with_noun("pick takes", "picks take")} two pedals at once.")
   }

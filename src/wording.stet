@@ -86,12 +86,15 @@ pub fn shed_notice(study: Study) -> Text? {
 pub fn pedal_notices(study: Study) -> Text? {
   var notices = List<Text>()
   if shed_notice(study) is some(notice) { notices.push(notice) }
-  if study.draft.limits.feet is :two and study.failure is none { notices.push(two_feet_notice) }
+  if study.draft.limits.feet is :two and study.tie_up_failure is none {
+    notices.push(two_feet_notice)
+  }
+
   if notices.is_empty() { none } else { notices.join(" ") }
 }
 
 pub fn tie_up_warning(study: Study) -> Text? {
-  failure = try study.failure
+  failure = try study.tie_up_failure
   "{two_feet_notice} {failure.message}"
 }
 
