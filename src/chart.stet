@@ -193,7 +193,7 @@ fn merge_look(study: Study, review: Review, cell: Cell) -> Look {
 // A long float is struck through in the direction that its thread runs.
 fn usual_look(study: Study, cell: Cell) -> Look {
   is_over = study.draft.grid.is_over(cell.end, cell.pick)
-  match (study.floats.along_end(cell), study.floats.along_pick(cell)) {
+  match (study.floats.through(:warp, cell), study.floats.through(:weft, cell)) {
     (none, none) => Look { is_over }
     (some(_), none) => Look { is_over, sign: "││", color: :red }
     (none, some(_)) => Look { is_over, sign: "──", color: :red }

@@ -2,7 +2,7 @@
 import ./dye { Dye }
 import ./floats { LongFloats }
 import ./grid { Axis, Cell, Grid }
-import ./plan { TieUpFailure, Feet, Plan }
+import ./plan { Feet, Plan, TieUpFailure }
 import ./setup { Setup }
 import ./shed { Shed }
 
@@ -115,8 +115,7 @@ fn Draft.plan(self) -> Plan { Plan.new(@grid, @limits.pedals, @limits.feet, @lim
 pub type Study {
   pub readonly draft: Draft,
   pub readonly setup: Setup,
-  // why there's no tie-up for two feet, if one was needed
-  pub readonly tie_up_failure: TieUpFailure?,
+  pub readonly tie_up_failure: TieUpFailure?,  // if one for two feet was needed, why there's none
   pub readonly floats: LongFloats,
   pub readonly surplus_shafts: Set<Size>,
   pub readonly surplus_pedals: Set<Size>,

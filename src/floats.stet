@@ -2,9 +2,9 @@
 // float that runs off one edge carries on from the other.
 import ./grid { Axis, Cell, Grid }
 
-// A run of equal crossings along a thread. A thread that's never woven in has one endless float, as
-// long as the repeat.
-pub data Float { start: Size, length: Size, is_endless: Bool = false }
+// A run of equal crossings along a thread. A thread that's never woven in is *loose*, and has one
+// float, as long as the repeat.
+pub data Float { start: Size, length: Size, is_loose: Bool = false }
 
 // Whether the float includes this crossing, in a repeat of `size` crossings.
 fn Float.covers(self, at: Size, size: Size) -> Bool {
@@ -14,7 +14,7 @@ fn Float.covers(self, at: Size, size: Size) -> Bool {
 // Words a float that lies along this end or pick.
 pub fn Float.describe(self, grid: Grid, axis: Axis, thread: Size) -> Text {
   name = "{axis.thread_title} {thread + 1}"
-  if @is_endless { return "{name} is never woven in" }
+  if @is_loose { return "{name} is never woven in" }
 
   is_on_top = match axis {
     :warp => grid.is_over(thread, @start)
@@ -47,22 +47,13 @@ spec fn is_float(thread: [Bool], start: Int, length: Int) -> Bool {
     and crossing(thread, start + length) != crossing(thread, start)
 }
 
-spec fn is_woven_in(thread: [Bool]) -> Bool { thread.has(true) and thread.has(false) }
-
-// Whether this end or pick is on top at one crossing of the drawing, and underneath at another.
-pub spec fn weaves_in(grid: Grid, axis: Axis, thread: Int) -> Bool {
-  if axis is :warp {
-    grid.columns.get(thread) is some(column) and is_woven_in(column.value)
-  } else {
-    (any column in grid.columns { column.value.get(thread) == some(true) })
-      and (any column in grid.columns { column.value.get(thread) == some(false) })
-  }
-}
+// Whether the thread is on top at one crossing, and underneath at another. If not, it's loose.
+pub spec fn is_woven_in(thread: [Bool]) -> Bool { thread.has(true) and thread.has(false) }
 
 // What's flagged is a whole float, and is too long.
 spec fn has_no_false_alarm(thread: [Bool], allowed: Int, flagged: [Float]) -> Bool {
   every float in flagged {
-    is_float(thread, float.start, float.length) and float.length > allowed and not float.is_endless
+    is_float(thread, float.start, float.length) and float.length > allowed and not float.is_loose
   }
 }
 
@@ -84,7 +75,7 @@ spec fn is_rightly_flagged(thread: [Bool], allowed: Int, flagged: [Float]) -> Bo
       and misses_none(thread, allowed, flagged, thread.size)
       and flagged.all_distinct(float => float.start)
   } else {
-    flagged is [float] and float.start == 0 and float.length == thread.size and float.is_endless
+    flagged is [float] and float.start == 0 and float.length == thread.size and float.is_loose
   }
 }
 
@@ -93,7 +84,7 @@ fn long_floats(thread: [Bool], allowed: Size) -> List<Float> {
   claim is_rightly_flagged(thread, allowed, result)
 
   if not (thread.has(true) and thread.has(false)) {
-    return [Float { start: 0, length: thread.size, is_endless: true }]
+    return [Float { start: 0, length: thread.size, is_loose: true }]
   }
 
   var found = List<Float>()
@@ -123,16 +114,13 @@ fn float_length(thread: [Bool], start: Size) -> Size {
 }
 
 // The floats that are too long, along each end and along each pick.
-pub data LongFloats { by_end: List<List<Float>>, by_pick: List<List<Float>> }
+pub type LongFloats { by_end: List<List<Float>>, by_pick: List<List<Float>> }
 
 pub fn LongFloats.new(grid: Grid, allowed: Size) -> LongFloats {
-  claim result.by_end.size == grid.ends() and result.by_pick.size == grid.picks
-  claim every end, column in grid.columns {
-    is_rightly_flagged(column.value, allowed, result.by_end[end])
-  }
-
-  claim every pick, row in grid.rows() {
-    is_rightly_flagged(row.value, allowed, result.by_pick[pick])
+  claim every axis: Axis {
+    result.along(axis).size == grid.threads(axis) and every thread, flagged in result.along(axis) {
+      is_rightly_flagged(grid.crossings(axis, thread), allowed, flagged)
+    }
   }
 
   claim result.knows_loose_threads(grid)
@@ -143,10 +131,7 @@ pub fn LongFloats.new(grid: Grid, allowed: Size) -> LongFloats {
   }
 }
 
-pub fn LongFloats.count(self) -> Int {
-  @by_end.sum(floats => floats.size) + @by_pick.sum(floats => floats.size)
-}
-
+// The floats of each end, or of each pick.
 pub fn LongFloats.along(self, axis: Axis) -> [List<Float>] {
   match axis {
     :warp => @by_end
@@ -154,38 +139,38 @@ pub fn LongFloats.along(self, axis: Axis) -> [List<Float>] {
   }
 }
 
-// Whether this end or pick is never woven in.
+pub fn LongFloats.count(self) -> Int {
+  Axis.all.sum(axis => @along(axis).sum(floats => floats.size))
+}
+
 pub fn LongFloats.is_loose(self, axis: Axis, thread: Size) -> Bool {
-  @along(axis)[thread] is [float] and float.is_endless
+  @along(axis)[thread] is [float] and float.is_loose
 }
 
 pub spec fn LongFloats.knows_loose_threads(self, grid: Grid) -> Bool {
-  @by_end.size == grid.ends()
-    and @by_pick.size == grid.picks
-    and (every end in 0..grid.ends() { @is_loose(:warp, end) != weaves_in(grid, :warp, end) })
-    and (every pick in 0..grid.picks { @is_loose(:weft, pick) != weaves_in(grid, :weft, pick) })
+  every axis: Axis {
+    @along(axis).size == grid.threads(axis) and every thread in 0..grid.threads(axis) {
+      @is_loose(axis, thread) != is_woven_in(grid.crossings(axis, thread))
+    }
+  }
 }
 
 // The cell where each float begins.
 pub fn LongFloats.starts(self) -> List<Cell> {
   var cells = List<Cell>()
-  for end, floats in @by_end {
-    cells.append(floats.map(float => Cell { end, pick: float.start }))
-  }
-
-  for pick, floats in @by_pick {
-    cells.append(floats.map(float => Cell { end: float.start, pick }))
+  for axis in Axis.all {
+    for thread, floats in @along(axis) {
+      cells.append(floats.map(float => Cell.on(axis, thread, float.start)))
+    }
   }
 
   cells
 }
 
-pub fn LongFloats.along_end(self, cell: Cell) -> Float? {
-  @by_end[cell.end].first_where(float => float.covers(cell.pick, @by_pick.size))
-}
-
-pub fn LongFloats.along_pick(self, cell: Cell) -> Float? {
-  @by_pick[cell.pick].first_where(float => float.covers(cell.end, @by_end.size))
+// The float that the cell is part of, along its end or its pick.
+pub fn LongFloats.through(self, axis: Axis, cell: Cell) -> Float? {
+  (at, size) = (cell.thread(axis.other()), @along(axis.other()).size)
+  @along(axis)[cell.thread(axis)].first_where(float => float.covers(at, size))
 }
 
 // **Nothing to snag.** A thread with no flag has no stretch that's too long, wherever it begins.

@@ -19,7 +19,7 @@ test "a float on the back is flagged too" {
 }
 
 test "a thread that's never woven in is flagged, even in a short repeat" {
-  expect floats_of(each("#", "."), 99) == [Float { start: 0, length: 1, is_endless: true }]
+  expect floats_of(each("#", "."), 99) == [Float { start: 0, length: 1, is_loose: true }]
 }
 
 test "floats are counted along both the ends and the picks" {
@@ -35,8 +35,10 @@ test "the flagged cells are those that a walk over the cloth finds" (
   for end in 0..grid.ends() {
     for pick in 0..grid.picks {
       cell = Cell { end, pick }
-      expect (floats.along_end(cell) is not none) == is_in_long_float(grid, cell, 0, 1, allowed)
-      expect (floats.along_pick(cell) is not none) == is_in_long_float(grid, cell, 1, 0, allowed)
+      expect (floats.through(:warp, cell) is not none)
+        == is_in_long_float(grid, cell, 0, 1, allowed)
+      expect (floats.through(:weft, cell) is not none)
+        == is_in_long_float(grid, cell, 1, 0, allowed)
     }
   }
 }

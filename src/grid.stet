@@ -81,6 +81,14 @@ pub fn Axis.other(self) -> Axis {
   if self is :warp { :weft } else { :warp }
 }
 
+// The cell that's this far along an end or a pick.
+pub fn Cell.on(axis: Axis, thread: Size, at: Size) -> Cell {
+  match axis {
+    :warp => Cell { end: thread, pick: at }
+    :weft => Cell { end: at, pick: thread }
+  }
+}
+
 pub fn Cell.thread(self, axis: Axis) -> Size {
   match axis {
     :warp => @end
@@ -93,6 +101,12 @@ pub fn Grid.threads(self, axis: Axis) -> Size {
     :warp => @ends()
     :weft => @picks
   }
+}
+
+// The crossings along this end or pick, as in a Thread.
+pub spec fn Grid.crossings(self, axis: Axis, thread: Int) -> [Bool] {
+  if not 0 <= thread < @threads(axis) { return [] }
+  if axis is :warp { @columns[thread].value } else { @columns.map(column => column.value[thread]) }
 }
 
 // Puts a copy of a thread next to it.

@@ -1,6 +1,6 @@
 // The suggested merges for a draft, and what would come of the one that the weaver is looking at.
 import ./draft { Draft, Study }
-import ./floats { weaves_in }
+import ./floats { is_woven_in }
 import ./grid { Axis, Cell, Grid }
 import ./merge { Merge }
 
@@ -65,6 +65,7 @@ pub fn Review.loosened(self, before: Study, axis: Axis) -> Size {
 
 spec fn Review.loosened_among(self, before: Grid, axis: Axis, threads: Int) -> Int {
   range_list(0, threads).count(thread => {
-    weaves_in(before, axis, thread) and not weaves_in(@outcome.draft.grid, axis, thread)
+    is_woven_in(before.crossings(axis, thread))
+      and not is_woven_in(@outcome.draft.grid.crossings(axis, thread))
   })
 }

@@ -143,7 +143,7 @@ fn float_list(study: Study) -> List<Text> {
   for axis in Axis.all {
     for thread, floats in study.floats.along(axis) {
       for float in floats {
-        start = if float.is_endless {
+        start = if float.is_loose {
           ""
         } else {
           ", from {axis.other().thread_name} {float.start + 1}"

@@ -54,17 +54,10 @@ fn crossing_report(study: Study, cursor: Cell) -> Text {
 }
 
 fn float_warnings(study: Study, cursor: Cell) -> List<Text> {
-  floats = study.floats
-  var warnings = List<Text>()
-  if floats.along_end(cursor) is some(float) {
-    warnings.push("{float.describe(study.draft.grid, :warp, cursor.end)}.")
-  }
-
-  if floats.along_pick(cursor) is some(float) {
-    warnings.push("{float.describe(study.draft.grid, :weft, cursor.pick)}.")
-  }
-
-  warnings
+  Axis.all.filter_map(axis => {
+    float = try study.floats.through(axis, cursor)
+    "{float.describe(study.draft.grid, axis, cursor.thread(axis))}."
+  })
 }
 
 fn offer_of_two_feet(study: Study) -> Text {
