@@ -9,7 +9,8 @@ pub type Meddling = replaces | puts_back | removes | leaves_alone
 // `opened` is none for a new file, which is put back by removing it.
 pub fn meddle(meddling: Meddling, path: Path = "scarf.json", opened: List<u8>? = none) {
   match meddling {
-    :replaces => io.save(path, "theirs")
+    // A plain save would fail as busy, if main is saving at the same moment.
+    :replaces => io.update(path, _ => copy "theirs".bytes)
     :puts_back if opened is some(contents) => io.save(path, contents)
     :puts_back | :removes => io.remove(path)
     :leaves_alone => {}
