@@ -2,73 +2,37 @@
 """Takes a random drawing as wide as a whole warp through every mode of the built program, kills it
 once it has saved a merge, and then weaves by the printed instructions. It does that for pedals that
 raise, and again for pedals that lower."""
-import fcntl
-import json
 import os
-import pty
-import random
 import re
-import select
-import struct
-import subprocess
-import termios
 import time
 
+from helpers import Window, print_sheet, random_drawing, saved_drawing, weave, write_drawing
+
 SIZE = 1000
-PROGRAM = os.environ["PROGRAM"]
-os.environ["HOME"] = os.getcwd()  # The earlier copies go there.
+PATH = "large.json"
 EVERY_MODE = b"nbB" b"vhk\rxymmmrrr\x1b" b"c\x1b" b"w\x1b" b"i\x1b" b"m\tn\r"
 
 
-def saved_drawing(path="large.json"):
-    with open(path) as file:
-        return json.load(file)["drawing"]
-
-
 def type_until_saved(keys, before):
-    keyboard, terminal = pty.openpty()
-    fcntl.ioctl(terminal, termios.TIOCSWINSZ, struct.pack("4H", 50, 160, 0, 0))
-    program = subprocess.Popen([PROGRAM, "large.json"], stdin=terminal, stdout=terminal)
-    os.close(terminal)
+    window = Window(os.getcwd(), PATH, rows=50, columns=160)
     try:
-        screen = b""
-        while b"Shafts" not in screen:
-            screen += os.read(keyboard, 65536)
-        os.write(keyboard, keys)
-
+        window.type(keys)
         deadline = time.monotonic() + 55
-        while saved_drawing() == before:
+        while saved_drawing(PATH) == before:
             assert time.monotonic() < deadline, "nothing was saved"
-            while select.select([keyboard], [], [], 0.2)[0]:
-                os.read(keyboard, 65536)
+            window.read_until_quiet()
     finally:
-        program.kill()
-        program.wait()
+        window.kill()
 
 
-def weave(sheet):
-    threading = " ".join(re.findall(r"^Shaft([ \d]+)$", sheet, re.M)).split()
-    pedaling = " ".join(re.findall(r"^Pedal([ \d]+)$", sheet, re.M)).split()
-    verb, moved, left = ("lowers", ".", "#") if "pedals lower" in sheet else ("raises", "#", ".")
-    ties = re.findall(rf"^Pedal (\d+) {verb} (.*)$", sheet, re.M)
-    tied = {pedal: set(re.findall(r"\d+", shafts)) for pedal, shafts in ties}
-    return [
-        "".join(moved if shaft in tied[pedal] else left for shaft in threading) for pedal in pedaling
-    ]
-
-
-random.seed(1)
-drawing = ["".join(random.choices("#.", k=SIZE)) for _ in range(SIZE)]
-with open("large.json", "w") as file:
-    colors = ["gold"] * SIZE
-    json.dump({"drawing": drawing, "warp": colors, "weft": colors, "limits": {}}, file)
-
+drawing = random_drawing(SIZE)
+write_drawing(PATH, drawing)
 type_until_saved(EVERY_MODE, drawing)
-merged = saved_drawing()
+merged = saved_drawing(PATH)
 assert len(set(zip(*merged))) == SIZE - 1
 assert saved_drawing("loom-earlier/1-large.json") == drawing
 
-sheet = subprocess.check_output([PROGRAM, "--print", "large.json"], encoding="utf-8")
+sheet = print_sheet(PATH)
 assert f"on {SIZE - 1} shafts" in sheet
 assert weave(sheet) == merged
 
@@ -78,7 +42,7 @@ assert len(set(re.findall(r"\d+", listed))) == SIZE - 5
 assert max(len(line) for line in listed.splitlines()) <= 78
 
 type_until_saved(b"d" + EVERY_MODE, merged)
-sheet = subprocess.check_output([PROGRAM, "--print", "large.json"], encoding="utf-8")
+sheet = print_sheet(PATH)
 assert "pedals lower" in sheet and f"on {SIZE - 2} shafts" in sheet
-assert weave(sheet) == saved_drawing()
+assert weave(sheet) == saved_drawing(PATH)
 assert saved_drawing("loom-earlier/2-large.json") == merged

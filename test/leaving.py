@@ -1,48 +1,15 @@
 #!/usr/bin/env python3
 """Leaves the built program in the ways that only a real terminal and real signals can show, and
 looks for the drawing afterward."""
-import fcntl
-import json
 import os
-import pty
-import random
-import select
 import signal
-import struct
 import subprocess
 import tempfile
-import termios
 import time
 
-PROGRAM = os.environ["PROGRAM"]
+from helpers import Window, print_sheet, random_drawing, saved_drawing, write_drawing
+
 FLIPPED = ".#..##..##.."  # The starter's first pick, once Space has flipped its first cell.
-
-
-class Window:
-    def __init__(self, home, path):
-        self.keyboard, terminal = pty.openpty()
-        fcntl.ioctl(terminal, termios.TIOCSWINSZ, struct.pack("4H", 24, 80, 0, 0))
-        self.program = subprocess.Popen(
-            [PROGRAM, path],
-            stdin=terminal,
-            stdout=terminal,
-            stderr=terminal,
-            env={"HOME": home, "TERM": "xterm"},
-            start_new_session=True,
-            preexec_fn=lambda: fcntl.ioctl(0, termios.TIOCSCTTY, 0),
-        )
-        os.close(terminal)
-        self.type(b"", until=b"Shafts")
-
-    def type(self, keys, until):
-        os.write(self.keyboard, keys)
-        screen = b""
-        while until not in screen:
-            assert select.select([self.keyboard], [], [], 20)[0], f"it didn't show {until}"
-            screen += os.read(self.keyboard, 65536)
-
-    def close(self):
-        os.close(self.keyboard)
 
 
 def new_home():
@@ -50,8 +17,7 @@ def new_home():
 
 
 def first_pick(path):
-    with open(path) as file:
-        return json.load(file)["drawing"][0]
+    return saved_drawing(path)[0]
 
 
 def close_after_another_writes():
@@ -69,14 +35,13 @@ def close_after_another_writes():
     assert window.program.wait(20) == -signal.SIGHUP
     with open(path) as file:
         assert file.read() == "theirs"
-    sheet = subprocess.check_output([PROGRAM, "--print", f"{home}/loom-rescued/1-scarf.json"])
-    assert sheet.decode().startswith("One repeat is 12 ends × 12 picks, on 5 shafts and 5 pedals.")
+    sheet = print_sheet(f"{home}/loom-rescued/1-scarf.json")
+    assert sheet.startswith("One repeat is 12 ends × 12 picks, on 5 shafts and 5 pedals.")
 
 
 def home_with_a_drawing():
     home = new_home()
-    with open(f"{home}/scarf.json", "w") as file:
-        json.dump({"drawing": ["#."], "warp": ["gold"] * 2, "weft": ["moss"], "limits": {}}, file)
+    write_drawing(f"{home}/scarf.json", ["#."])
     return home, f"{home}/scarf.json"
 
 
@@ -110,8 +75,7 @@ def quit_after_looking_at_a_pipe():
         window.type(b"q", until=b"\x1b[?1049l")
         assert window.program.wait(20) == 0
     finally:
-        window.program.kill()
-        window.close()
+        window.kill()
 
 
 def quit_after_a_pipe_takes_its_place():
@@ -125,8 +89,7 @@ def quit_after_a_pipe_takes_its_place():
         assert window.program.wait(20) == 1
         assert first_pick(f"{home}/loom-rescued/1-scarf.json") == ".."
     finally:
-        window.program.kill()
-        window.close()
+        window.kill()
 
 
 def close_many_at_once():
@@ -146,17 +109,12 @@ def close_many_at_once():
 def close_while_it_is_busy():
     home = new_home()
     path = f"{home}/large.json"
-    random.seed(1)
-    drawing = ["".join(random.choices("#.", k=1000)) for _ in range(1000)]
-    with open(path, "w") as file:
-        colors = ["gold"] * 1000
-        json.dump({"drawing": drawing, "warp": colors, "weft": colors, "limits": {}}, file)
-
+    write_drawing(path, random_drawing(1000))
     window = Window(home, path)
     with open(path, "w") as file:
         file.write("theirs")
     window.type(b"e", until=b"Not saved")
-    os.write(window.keyboard, b"L" * 600)  # These take it several seconds.
+    window.type(b"L" * 600)  # These take it several seconds.
     time.sleep(0.3)
     window.close()
     window.program.wait(120)

@@ -1,15 +1,13 @@
 #!/usr/bin/env python3
 """Prints drawings of up to 1,000 by 1,000 for two feet with the built program, for pedals that
 raise and that lower, weaves by the instructions, and times the search."""
-import json
-import os
 import random
 import re
 import resource
-import subprocess
+
+from helpers import print_sheet, weave, write_drawing
 
 SIZE = 1000
-PROGRAM = os.environ["PROGRAM"]
 
 # A key may take half a second longer, and Enter on a merge makes two searches.
 SECONDS_TO_SEARCH = 0.25
@@ -19,30 +17,16 @@ NONE_FITS = "No tie-up fits, even with two feet."
 CUT_SHORT = "No tie-up was found for two feet, but there may be one."
 
 
-def print_sheet(drawing, pedals, feet, shed):
+def timed_sheet(drawing, pedals, feet, shed):
     """Returns the sheet, and the least processor time that it took in three runs."""
-    with open("large.json", "w") as file:
-        limits = {"pedals": pedals, "feet": feet, "shed": shed, "longest_float": SIZE}
-        warp, weft = ["gold"] * len(drawing[0]), ["moss"] * len(drawing)
-        json.dump({"drawing": drawing, "warp": warp, "weft": weft, "limits": limits}, file)
-
+    write_drawing("large.json", drawing, pedals=pedals, feet=feet, shed=shed, longest_float=SIZE)
     sheets, times = set(), []
     for _ in range(3):
         before = resource.getrusage(resource.RUSAGE_CHILDREN).ru_utime
-        sheets.add(subprocess.check_output([PROGRAM, "--print", "large.json"], encoding="utf-8"))
+        sheets.add(print_sheet("large.json"))
         times.append(resource.getrusage(resource.RUSAGE_CHILDREN).ru_utime - before)
     assert len(sheets) == 1, "the same drawing got different sheets"
     return sheets.pop(), min(times)
-
-
-def weave(sheet):
-    threading = " ".join(re.findall(r"^Shaft([ \d]+)$", sheet, re.M)).split()
-    pedaling = " ".join(re.findall(r"^Pedal([ \d+]+)$", sheet, re.M)).split()
-    verb, moved, left = ("lowers", ".", "#") if "pedals lower" in sheet else ("raises", "#", ".")
-    ties = re.findall(rf"^Pedal (\d+) {verb} (.*)$", sheet, re.M)
-    tied = {pedal: set(re.findall(r"\d+", shafts)) for pedal, shafts in ties}
-    lifts = [set().union(*(tied[pedal] for pedal in press.split("+"))) for press in pedaling]
-    return ["".join(moved if shaft in lift else left for shaft in threading) for lift in lifts]
 
 
 def check(name, picks, ends, pedals, verdict):
@@ -50,8 +34,8 @@ def check(name, picks, ends, pedals, verdict):
     for shed, moved, left in ("rising", "#", "."), ("sinking", ".", "#"):
         case = (name, shed)
         drawing = [f"{pick:0{ends}b}".replace("1", moved).replace("0", left) for pick in picks]
-        _, time_for_one = print_sheet(drawing, pedals, "one", shed)
-        sheet, time_for_two = print_sheet(drawing, pedals, "two", shed)
+        _, time_for_one = timed_sheet(drawing, pedals, "one", shed)
+        sheet, time_for_two = timed_sheet(drawing, pedals, "two", shed)
         assert verdict in sheet, case
         assert weave(sheet) == drawing, case
         assert max(map(len, re.findall(r"^(?:Pick|Pedal)[ \d+]+$", sheet, re.M))) <= 78, case
