@@ -41,8 +41,7 @@ pub fn DraftFile.catch_up(edit self, draft: Draft) {
   }
 }
 
-// Saves because she asks, even with nothing to save. If there's an offer to overwrite, this takes
-// it.
+// Saves because she asks, even with nothing to save. This takes up any offer to overwrite.
 pub fn DraftFile.save_now(edit self, draft: Draft) {
   is_offered = @trouble is :not_saved(_, true)
   @watch(draft)

@@ -10,8 +10,7 @@ with main
 // Runs of keys, each with its time from the start.
 pub type Typing = List<(Duration, Text)>
 
-// Runs main while she types. `meanwhile` runs beside it, to look at the screen or meddle with
-// files.
+// Runs main while she types. Beside it, `meanwhile` can look at the screen or meddle with files.
 pub fn run<E>(keys: [(Duration, Text)], meanwhile: fn() fails E = do_nothing) -> u8 {
   run_as_written()  // If a q were lost, the program would rightly keep running.
   for (time, typed) in keys { Stdin.after(time, typed) }
